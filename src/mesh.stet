@@ -1,0 +1,23 @@
+// The city's network: its sites, the links between them, and the pairs of diverse routes.
+import vectors { Vec2 }
+import ./attenuation { PowerLaw }
+
+// Kilometers east (x) and north (y) of any origin.
+pub type Point = Vec2<F64>
+
+pub data Site { name: Text, at: Point }
+
+// A position in the mesh's list of links.
+pub type LinkId = Size
+
+pub data Link { name: Text, from: Point, to: Point, medium: Medium }
+pub type Medium = radio(Radio) | fiber
+pub data Radio { law: PowerLaw, margin_db: F64 }
+
+pub data Pair { name: Text, primary: List<LinkId>, backup: List<LinkId> }
+
+pub data Mesh { sites: List<Site>, links: List<Link>, pairs: List<Pair> }
+
+pub fn distance(a: Point, b: Point) -> F64 { (a - b).length() }
+
+pub fn Link.length_km(self) -> F64 { distance(@from, @to) }

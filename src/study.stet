@@ -1,0 +1,130 @@
+// Reads the JSON file that an engineer writes, checks it, and turns its names into a Mesh.
+import json { Json }
+import ./attenuation { Gigahertz, Polarization }
+import ./mesh { Link, LinkId, Mesh, Pair, Point, Radio, Site }
+
+pub data Study { mesh: Mesh }
+
+// What's wrong with the file, in words for its author.
+pub data Invalid { message: Text }
+
+type Name = Text where not it.is_blank(), "can't be blank"
+type Coordinate = F64 where -20_000.0 <= it <= 20_000.0, "must be -20000 to 20000"
+type Margin = F64 where it >= 0.0, "can't be negative"
+type LinkNames = List<Text> where not it.is_empty(), "must name at least one link"
+type SiteEntries = List<SiteEntry> where not it.is_empty(), "must have at least one site"
+
+data StudyFile { sites: SiteEntries, links: List<LinkEntry>, pairs: List<PairEntry> }
+data SiteEntry { name: Name, x_km: Coordinate, y_km: Coordinate }
+data PairEntry { name: Name, primary: LinkNames, backup: LinkNames }
+type LinkKind = radio | fiber
+
+data LinkEntry {
+  name: Name,
+  from: Text,
+  to: Text,
+  kind: LinkKind,
+  ghz: Gigahertz?,
+  polarization: Polarization?,
+  margin_db: Margin?,
+}
+
+StudyFile is Json
+
+pub fn parse(source: [u8]) -> Study {
+  file = json.decode_strict<StudyFile>(source, accepts_non_finite: false) catch e {
+    fail Invalid { message: "{e}" }
+  }
+
+  Study { mesh: build_mesh(file) }
+}
+
+fn build_mesh(file: StudyFile) -> Mesh {
+  site_ids = index_names("sites", file.sites.map(site => site.name))
+  link_ids = index_names("links", file.links.map(link => link.name))
+  _ = index_names("pairs", file.pairs.map(pair => pair.name))
+
+  sites = file.sites.map(site => Site { name: site.name, at: Point { x: site.x_km, y: site.y_km } })
+  links = file.links.map(link => build_link(link, sites, site_ids))
+  pairs = file.pairs.map(pair => Pair {
+    name: pair.name,
+    primary: build_route(
+      "the primary route of \"{pair.name}\"",
+      pair.primary,
+      file.links,
+      link_ids,
+    ),
+    backup: build_route("the backup route of \"{pair.name}\"", pair.backup, file.links, link_ids),
+  })
+
+  Mesh { sites, links, pairs }
+}
+
+// Returns each name's position in the list.
+fn index_names(what: Str, names: [Text]) -> Map<Text, Size> {
+  var positions = Map<Text, Size>()
+  for position, name in names {
+    if positions.has(name) { fail Invalid { message: "two {what} are named \"{name}\"" } }
+    positions[name] = position
+  }
+
+  positions
+}
+
+fn build_link(entry: LinkEntry, sites: [Site], site_ids: Map<Text, Size>) -> Link {
+  from = site_ids.get(entry.from) else fail entry.invalid("there's no site \"{entry.from}\"")
+  to = site_ids.get(entry.to) else fail entry.invalid("there's no site \"{entry.to}\"")
+  var link = Link { name: entry.name, from: sites[from].at, to: sites[to].at, medium: :fiber }
+  match entry.kind {
+    // Ignoring these would hide a radio link's outages if its kind were wrong.
+    :fiber => if entry.ghz is not none or entry.polarization is not none {
+      fail entry.invalid("a fiber link has no ghz or polarization")
+    }
+    :radio => {
+      ghz = entry.ghz else fail entry.invalid("a radio link needs ghz")
+      margin_db = entry.margin_db else fail entry.invalid("a radio link needs margin_db")
+      if link.length_km() == 0.0 { fail entry.invalid("its two ends are in the same place") }
+      law = attenuation.power_law(ghz, entry.polarization else :horizontal)
+      link.medium = :radio(Radio { law, margin_db })
+    }
+  }
+
+  link
+}
+
+fn LinkEntry.invalid(self, problem: Str) -> Invalid {
+  Invalid { message: "link \"{@name}\": {problem}" }
+}
+
+// Each link has to go on from where the last one ended, since a route with a link left out would
+// look safer than it is.
+fn build_route(
+  title: Str,
+  names: [Text],
+  links: [LinkEntry],
+  link_ids: Map<Text, Size>,
+) -> List<LinkId> {
+  var route = List<LinkId>()
+  var ends = List<Str>()  // Where the route may have got to, as its first link can run either way.
+  for name in names {
+    id = link_ids.get(name) else fail Invalid { message: "{title}: there's no link \"{name}\"" }
+    link = links[id]
+    ends = if route.is_empty() {
+      [link.from, link.to]
+    } else {
+      ends.filter_map(end => link.other_end(end))
+    }
+
+    if ends.is_empty() {
+      fail Invalid { message: "{title}: \"{name}\" doesn't go on from the link before it" }
+    }
+
+    route.push(id)
+  }
+
+  route
+}
+
+fn LinkEntry.other_end(self, site: Str) -> Str? {
+  if site == @from { @to } else if site == @to { @from } else { none }
+}

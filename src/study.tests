@@ -1,0 +1,61 @@
+const sample = """
+  \{
+    "sites": [
+      \{"name": "A", "x_km": 0, "y_km": 0},
+      \{"name": "B", "x_km": 3, "y_km": 4},
+      \{"name": "C", "x_km": 6, "y_km": 0}
+    ],
+    "links": [
+      \{"name": "ab", "from": "A", "to": "B", "kind": "radio", "ghz": 38, "margin_db": 30},
+      \{"name": "cb", "from": "C", "to": "B", "kind": "radio", "ghz": 23, "margin_db": 25,
+       "polarization": "vertical"},
+      \{"name": "ac", "from": "A", "to": "C", "kind": "fiber"}
+    ],
+    "pairs": [\{"name": "clinic", "primary": ["ab", "cb"], "backup": ["ac"]}]
+  }
+  """
+
+test "a study's names become positions, and its radios get their power laws" {
+  network = parse(sample).mesh
+  expect network.pairs == [Pair { name: "clinic", primary: [0, 1], backup: [2] }]
+  expect network.links.map(link => link.length_km()) == [5.0, 5.0, 6.0]
+  expect network.links.map(link => link.medium) == [
+    :radio(Radio { law: attenuation.power_law(38.0, :horizontal), margin_db: 30.0 }),
+    :radio(Radio { law: attenuation.power_law(23.0, :vertical), margin_db: 25.0 }),
+    :fiber,
+  ]
+}
+
+// Returns what's wrong with the sample once a piece of it has been replaced.
+fn problem_with(piece: Str, replacement: Str) -> Text {
+  _ = parse(sample.replace(piece, replacement)) catch e { return e.message }
+  "nothing"
+}
+
+test problem_with {
+  `"name": "B"`, `"name": "A"`         => `two sites are named "A"`
+  `"name": "cb"`, `"name": "ab"`       => `two links are named "ab"`
+  `"pairs": [`, `"pairs": [{"name": "clinic", "primary": ["ab"], "backup": ["ab"]},` => `two pairs are named "clinic"`
+  `"name": "B"`, `"name": " "`         => `"sites[1].name": can't be blank`
+  `"x_km": 3`, `"x_km": 1e9`           => `"sites[1].x_km": must be -20000 to 20000`
+  `"to": "C"`, `"to": "D"`             => `link "ac": there's no site "D"`
+  `"from": "C"`, `"from": "B"`         => `link "cb": its two ends are in the same place`
+  `"ghz": 38,`, ""                     => `link "ab": a radio link needs ghz`
+  `"ghz": 38`, `"ghz": 0.5`            => `"links[0].ghz": must be 1 to 1000`
+  `, "margin_db": 30`, ""              => `link "ab": a radio link needs margin_db`
+  `"margin_db": 30`, `"margin_db": -1` => `"links[0].margin_db": can't be negative`
+  `"fiber"`, `"fiber", "ghz": 80`      => `link "ac": a fiber link has no ghz or polarization`
+  `"fiber"`, `"fiber", "margin_db": 6` => "nothing"
+  `["ac"]`, `[]`                       => `"pairs[0].backup": must name at least one link`
+  `["ac"]`, `["ca"]`                   => `the backup route of "clinic": there's no link "ca"`
+}
+
+test "a route's links run either way, but each goes on from the last" {
+  expect problem_with(`["ab", "cb"]`, each(`["cb", "ab"]`, `["ac", "ab", "cb"]`)) == "nothing"
+  expect problem_with(`["ab", "cb"]`, `["ab", "cb", "ab"]`)
+    == `the primary route of "clinic": "ab" doesn't go on from the link before it`
+}
+
+test "a misspelled field is refused" {
+  expect problem_with(`"polarization"`, `"polarisation"`).contains("polarisation")
+}
