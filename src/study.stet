@@ -2,8 +2,9 @@
 import json { Json }
 import ./attenuation { Gigahertz, Polarization }
 import ./mesh { Link, LinkId, Mesh, Pair, Point, Radio, Site }
+import ./storm { City, Storms }
 
-pub data Study { mesh: Mesh }
+pub data Study { mesh: Mesh, city: City, storms: Storms }
 
 // What's wrong with the file, in words for its author.
 pub data Invalid { message: Text }
@@ -14,7 +15,13 @@ type Margin = F64 where it >= 0.0, "can't be negative"
 type LinkNames = List<Text> where not it.is_empty(), "must name at least one link"
 type SiteEntries = List<SiteEntry> where not it.is_empty(), "must have at least one site"
 
-data StudyFile { sites: SiteEntries, links: List<LinkEntry>, pairs: List<PairEntry> }
+data StudyFile {
+  sites: SiteEntries,
+  links: List<LinkEntry>,
+  pairs: List<PairEntry>,
+  storms: Storms,
+}
+
 data SiteEntry { name: Name, x_km: Coordinate, y_km: Coordinate }
 data PairEntry { name: Name, primary: LinkNames, backup: LinkNames }
 type LinkKind = radio | fiber
@@ -36,7 +43,8 @@ pub fn parse(source: [u8]) -> Study {
     fail Invalid { message: "{e}" }
   }
 
-  Study { mesh: build_mesh(file) }
+  network = build_mesh(file)
+  Study { mesh: network, city: City.around(network.sites), storms: file.storms }
 }
 
 fn build_mesh(file: StudyFile) -> Mesh {

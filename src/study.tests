@@ -11,7 +11,13 @@ const sample = """
        "polarization": "vertical"},
       \{"name": "ac", "from": "A", "to": "C", "kind": "fiber"}
     ],
-    "pairs": [\{"name": "clinic", "primary": ["ab", "cb"], "backup": ["ac"]}]
+    "pairs": [\{"name": "clinic", "primary": ["ab", "cb"], "backup": ["ac"]}],
+    "storms": \{
+      "radius_km": \{"min": 1, "max": 4},
+      "core_mm_per_h": \{"min": 20, "max": 150},
+      "speed_km_per_h": \{"min": 15, "max": 60},
+      "roughness": 0.25
+    }
   }
   """
 
@@ -48,6 +54,11 @@ test problem_with {
   `"fiber"`, `"fiber", "margin_db": 6` => "nothing"
   `["ac"]`, `[]`                       => `"pairs[0].backup": must name at least one link`
   `["ac"]`, `["ca"]`                   => `the backup route of "clinic": there's no link "ca"`
+  `"min": 1,`, `"min": 5,`             => `"storms.radius_km": has a min that's above its max`
+  `"min": 1,`, `"min": 0,`             => `"storms.radius_km": must be 0.01 to 1000`
+  `"min": 20`, `"min": -1`             => `"storms.core_mm_per_h": must be 0 to 10000`
+  `"min": 15`, `"min": 0`              => `"storms.speed_km_per_h": must be 0.1 to 1000`
+  "0.25", "1.5"                        => `"storms.roughness": must be 0 to 1`
 }
 
 test "a route's links run either way, but each goes on from the last" {

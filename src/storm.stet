@@ -1,0 +1,97 @@
+// Synthetic rain cells: how one is drawn from the storm parameters, where it goes, and how hard it
+// rains inside.
+import json { Json }
+import random
+import extra/perlin
+import ./mesh { Point, Site }
+
+// Each cell draws its value evenly from between the two ends.
+pub data Spread { min: F64, max: F64 } where min <= max, "has a min that's above its max"
+
+fn Spread.is_within(self, low: F64, high: F64) -> Bool { low <= @min and @max <= high }
+
+fn Spread.draw(self, edit rng: random.Rng) -> F64 { @min + (@max - @min) * rng.float() }
+
+// These bounds are far beyond any real weather. They keep a crossing's seconds countable.
+type Radii = Spread where it.is_within(0.01, 1000.0), "must be 0.01 to 1000"
+type Rates = Spread where it.is_within(0.0, 10_000.0), "must be 0 to 10000"
+type Speeds = Spread where it.is_within(0.1, 1000.0), "must be 0.1 to 1000"
+type Headings = Spread where it.is_within(-360.0, 360.0), "must be -360 to 360"
+type Roughness = F64 where 0.0 <= it <= 1.0, "must be 0 to 1"
+
+pub data Storms {
+  radius_km: Radii,
+  core_mm_per_h: Rates,
+  speed_km_per_h: Speeds,
+  heading_degrees: Headings = Spread { min: 0.0, max: 360.0 },  // 0 goes north, and 90 east.
+  roughness: Roughness = 0.5,
+}
+
+pub Storms is Json
+
+// A circle that holds every site, and so every link.
+pub data City { center: Point, radius_km: F64 }
+
+pub fn City.around(sites: [Site]) -> City {
+  require not sites.is_empty()
+
+  var low = sites[0].at, high = sites[0].at
+  for site in sites { (low, high) = (low.min(site.at), high.max(site.at)) }
+
+  center = low.mix(high, 0.5)
+  var radius_km = 0.0
+  for site in sites { radius_km = max(radius_km, mesh.distance(center, site.at)) }
+  City { center, radius_km }
+}
+
+// A round patch of rain that keeps its shape as it moves in a straight line.
+pub data Cell {
+  start: Point,
+  km_per_second: Point,
+  seconds: Size,  // How long it takes to cross the city.
+  radius_km: F64,
+  core_mm_per_h: F64,
+  roughness: F64,
+  texture: perlin.Noise,
+}
+
+// Returns the cell for one trial. It starts as its edge touches the city and ends as its edge
+// leaves. Each trial has its own stream of random numbers, so it doesn't matter who draws it, or
+// when.
+pub fn Storms.draw_cell(self, city: City, seed: Int, trial: Int) -> Cell {
+  var rng = random.stream(seed, trial)
+  radius_km = @radius_km.draw(edit rng)
+  core_mm_per_h = @core_mm_per_h.draw(edit rng)
+  speed = @speed_km_per_h.draw(edit rng) / 3600.0
+  heading = @heading_degrees.draw(edit rng).to_radians()
+  forward = Point { x: heading.sin(), y: heading.cos() }
+
+  reach = city.radius_km + radius_km
+  aside = reach * Spread { min: -1.0, max: 1.0 }.draw(edit rng)
+  half_track = (reach * reach - aside * aside).sqrt()
+  whole_seconds = (2.0 * half_track / speed).floor().to_int(0, 1 << 32)
+    else panic("the bounds on sites and storms keep a crossing under 2^32 seconds")
+
+  Cell {
+    start: city.center + forward.perpendicular().scale(aside) - forward.scale(half_track),
+    km_per_second: forward.scale(speed),
+    seconds: whole_seconds + 1,  // The first is second 0.
+    radius_km,
+    core_mm_per_h,
+    roughness: @roughness,
+    texture: perlin.Noise { grid_spacing: radius_km / 2.0, seed: rng.next(), octaves: 2 },
+  }
+}
+
+pub fn Cell.center_at(self, second: Int) -> Point { @start + @km_per_second.scale(F64(second)) }
+
+// Returns the rain rate, in mm/h, at this offset from the cell's center.
+pub fn Cell.rate_at(self, offset: Point) -> F64 {
+  @smooth_rate(offset) * (1.0 + @roughness * @texture.sample(offset.x, offset.y))
+}
+
+// The rate before the texture is applied: a dome that falls to nothing at the cell's edge.
+fn Cell.smooth_rate(self, offset: Point) -> F64 {
+  depth = 1.0 - offset.length_squared() / (@radius_km * @radius_km)
+  if depth > 0.0 { @core_mm_per_h * depth * depth } else { 0.0 }
+}

@@ -1,0 +1,75 @@
+const town = City { center: Point { x: 10.0, y: -5.0 }, radius_km: 4.0 }
+
+const showers = Storms {
+  radius_km: Spread { min: 1.0, max: 3.0 },
+  core_mm_per_h: Spread { min: 40.0, max: 120.0 },
+  speed_km_per_h: Spread { min: 18.0, max: 72.0 },
+}
+
+fn exactly(value: F64) -> Spread { Spread { min: value, max: value } }
+
+fn Cell.gap_to(self, city: City, second: Int) -> F64 {
+  mesh.distance(@center_at(second), city.center) - city.radius_km - @radius_km
+}
+
+test "the city holds every site" {
+  sites =
+    [(0.0, 0.0), (6.0, 8.0), (5.0, 1.0)].map(((x, y)) => Site { name: "", at: Point { x, y } })
+  expect City.around(sites) == City { center: Point { x: 3.0, y: 4.0 }, radius_km: 5.0 }
+  expect City.around(sites[..1]).radius_km == 0.0
+}
+
+test "a cell keeps to the storm parameters" (seed: Int, trial: Size) {
+  cell = showers.draw_cell(town, seed, trial)
+  expect 1.0 <= cell.radius_km <= 3.0 and 40.0 <= cell.core_mm_per_h <= 120.0
+  expect 17.999 < cell.km_per_second.length() * 3600.0 < 72.001
+}
+
+test "a trial has just the seconds in which its cell touches the city" (seed: Int, trial: Size) {
+  cell = showers.draw_cell(town, seed, trial)
+  expect cell.gap_to(town, 0).abs() < 1e-9 and cell.gap_to(town, -1) > 0.0
+  expect cell.gap_to(town, cell.seconds - 1) < 1e-9 and cell.gap_to(town, cell.seconds) > 0.0
+}
+
+test "a heading is a compass bearing" {
+  (degrees, x, y) = each((0.0, 0.0, 0.01), (90.0, 0.01, 0.0), (-90.0, -0.01, 0.0))
+  storms = Storms { ..showers, heading_degrees: exactly(degrees), speed_km_per_h: exactly(36.0) }
+  expect mesh.distance(storms.draw_cell(town, 1, 0).km_per_second, Point { x, y }) < 1e-12
+}
+
+test "tracks are spread evenly across the city" {
+  storms = Storms { ..showers, heading_degrees: exactly(0.0), radius_km: exactly(1.0) }
+  var lanes = [0; 10]
+  for trial in 0..2000 {
+    lanes[(storms.draw_cell(town, 1, trial).start.x - 5.0).floor().to_int() else panic("NaN")] += 1
+  }
+
+  expect lanes.all(count => 150 < count < 250)
+}
+
+test "the seed and the trial's number choose the cell" {
+  expect showers.draw_cell(town, 1, 2) == showers.draw_cell(town, 1, 2)
+  expect showers.draw_cell(town, 1, 2) != showers.draw_cell(town, 1, 3)
+  expect showers.draw_cell(town, 1, 2) != showers.draw_cell(town, 2, 1)
+}
+
+test "the slowest cell can cross the largest city" (trial: Size) {
+  storms = Storms { ..showers, radius_km: exactly(1000.0), speed_km_per_h: exactly(0.1) }
+  expect storms.draw_cell(City { ..town, radius_km: 28_285.0 }, 1, trial).seconds > 0
+}
+
+test "a smooth cell is a dome, and roughness moves its rain up and down" {
+  storms = Storms { ..showers, radius_km: exactly(2.0), core_mm_per_h: exactly(80.0) }
+  rough = storms.draw_cell(town, 1, 0)
+  smooth = Cell { ..rough, roughness: 0.0 }
+  expect [0.0, 1.0, 2.0, 3.0].map(x => smooth.rate_at(Point { x, y: 0.0 }))
+    == [80.0, 45.0, 0.0, 0.0]
+
+  ratios = List.filled_by(100, step => {
+    offset = Point { x: F64(step - 50) / 30.0, y: 0.3 }
+    rough.rate_at(offset) / smooth.rate_at(offset)
+  })
+
+  expect ratios.all(ratio => 0.5 <= ratio <= 1.5)
+  expect ratios.any(ratio => ratio < 0.9) and ratios.any(ratio => ratio > 1.1)
+}
