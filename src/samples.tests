@@ -1,0 +1,25 @@
+// Values that several modules' tests share.
+import extra/perlin
+import ./attenuation
+import ./mesh { Link, Point, Radio }
+import ./storm { Cell }
+
+// It goes east along y = 0 at 10 m/s, and is over the origin at second 300.
+pub const smooth_cell = Cell {
+  start: Point { x: -3.0, y: 0.0 },
+  km_per_second: Point { x: 0.01, y: 0.0 },
+  seconds: 601,
+  radius_km: 1.0,
+  core_mm_per_h: 100.0,
+  roughness: 0.0,
+  texture: perlin.Noise { grid_spacing: 0.5 },
+}
+
+pub fn radio_link(from: (F64, F64), to: (F64, F64), margin_db: F64) -> Link {
+  Link {
+    name: "radio",
+    from: Point { x: from.0, y: from.1 },
+    to: Point { x: to.0, y: to.1 },
+    medium: :radio(Radio { law: attenuation.power_law(38.0, :horizontal), margin_db }),
+  }
+}
