@@ -1,0 +1,45 @@
+// Drives one cell across the city, second by second.
+import ./fade { Faded }
+import ./mesh { Link }
+import ./storm { Cell }
+
+// A run of seconds in which the same links are faded, at the same hot spots. It includes `start`
+// but not `end`.
+pub data Spell { start: Size, end: Size, faded: Faded } where start < end
+
+pub fn Spell.seconds(self) -> Size { @end - @start }
+
+// Looks at every second of the trial. Neighbors that are alike share a spell, which keeps the
+// workers' turns at the ledger short.
+pub fn drive(links: [Link], cell: Cell) -> List<Spell> {
+  // Every second is in exactly one spell.
+  claim covers(result, cell.seconds)
+  claim result.sum(spell => spell.seconds()) == cell.seconds
+
+  // A spell has the links that are faded in each of its seconds, and no others.
+  claim every spell in result {
+    every second in spell.start..spell.end {
+      every id, link in links { spell.faded.has(id) == fade.is_faded(link, cell, second) }
+    }
+  }
+
+  var spells = List<Spell>()
+  for second in 0..cell.seconds {
+    faded = fade.faded_links(links, cell, second)
+    if edit spells.last() is some(spell) and spell.faded == faded {
+      spell.end = second + 1
+    } else {
+      spells.push(Spell { start: second, end: second + 1, faded })
+    }
+  }
+
+  spells
+}
+
+// The spells run from 0 to `seconds`, with no gap or overlap.
+spec fn covers(spells: [Spell], seconds: Int) -> Bool {
+  if spells.size == 0 { return seconds == 0 }
+  spells[0].start == 0
+    and spells[spells.size - 1].end == seconds
+    and every i in 1..spells.size { spells[i].start == spells[i - 1].end }
+}
