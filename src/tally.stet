@@ -1,0 +1,97 @@
+// Counts the outage seconds of each link, route and pair.
+import ./fade { Faded }
+import ./mesh { LinkId, Mesh, Pair }
+import ./trial { Spell }
+
+pub fn is_down(route: [LinkId], faded: Faded) -> Bool { route.any(link => faded.has(link)) }
+
+pub type PairTally {
+  pub readonly pair: Pair,
+  pub readonly primary_seconds: Int = 0,
+  pub readonly backup_seconds: Int = 0,
+  pub readonly joint_seconds: Int = 0,
+  pub readonly joint_cells: Int = 0,  // The finished trials that had a joint outage.
+  is_hit: Bool = false,               // Whether the trial that's being recorded has had one.
+}
+  // A pair's joint outage seconds never exceed either route's own.
+  claim 0 <= @joint_seconds <= min(@primary_seconds, @backup_seconds)
+
+  // A cell is only blamed if it caused a joint second, and no joint second is without a cell.
+  claim 0 <= @joint_cells and @joint_cells + Int(@is_hit) <= @joint_seconds
+  claim if @joint_seconds > 0 { @is_hit or @joint_cells > 0 }
+
+fn PairTally.record(edit self, spell: Spell) {
+  claim has_counted(old self, self, spell)
+
+  is_primary_down = is_down(@pair.primary, spell.faded)
+  is_backup_down = is_down(@pair.backup, spell.faded)
+  if is_primary_down { @primary_seconds += spell.seconds() }
+  if is_backup_down { @backup_seconds += spell.seconds() }
+  if is_primary_down and is_backup_down {
+    @joint_seconds += spell.seconds()
+    @is_hit = true
+  }
+}
+
+// A route's outage grows exactly when one of its links is faded, and the joint outage exactly when
+// both routes' do.
+spec fn has_counted(before: PairTally, after: PairTally, spell: Spell) -> Bool {
+  seconds = spell.end - spell.start
+  primary = any link in before.pair.primary { spell.faded.has(link) }
+  backup = any link in before.pair.backup { spell.faded.has(link) }
+  after.pair == before.pair
+    and after.primary_seconds == before.primary_seconds + (if primary { seconds } else { 0 })
+    and after.backup_seconds == before.backup_seconds + (if backup { seconds } else { 0 })
+    and after.joint_seconds == before.joint_seconds + (if primary and backup { seconds } else { 0 })
+}
+
+fn PairTally.end_trial(edit self) {
+  if @is_hit { @joint_cells += 1 }
+  @is_hit = false
+}
+
+// Everything here is a sum of whole numbers, so the order of the trials makes no difference.
+pub type Tally {
+  pub readonly trials: Int = 0,
+  pub readonly seconds: Int = 0,
+  pub readonly link_seconds: List<Int>,
+  pub readonly pairs: List<PairTally>,
+}
+  // Nothing is down for longer than the trials lasted.
+  claim every down in @link_seconds { 0 <= down <= @seconds }
+
+  // Routes whose outages can't fit side by side in that time are reported as overlapping.
+  claim every pair in @pairs {
+    pair.primary_seconds + pair.backup_seconds - pair.joint_seconds <= @seconds
+  }
+
+pub fn Tally.new(network: Mesh) -> Tally {
+  Tally {
+    link_seconds: List.filled(network.links.size, 0),
+    pairs: network.pairs.map(pair => PairTally { pair }),
+  }
+}
+
+// Record all of one trial's spells, and then call `end_trial`, before any other trial's.
+pub fn Tally.record(edit self, spell: Spell) {
+  claim @seconds == old @seconds + (spell.end - spell.start)
+  claim @link_seconds.size == (old @link_seconds).size and @pairs.size == (old @pairs).size
+  claim every link, before in old @link_seconds {
+    @link_seconds[link]
+      == before + (if spell.faded.has(link) { spell.end - spell.start } else { 0 })
+  }
+
+  claim every at, before in old @pairs { has_counted(before, @pairs[at], spell) }
+
+  @seconds += spell.seconds()
+  for link, edit down in @link_seconds {
+    if spell.faded.has(link) { down += spell.seconds() }
+  }
+
+  for edit pair in @pairs { pair.record(spell) }
+}
+
+pub fn Tally.end_trial(edit self) {
+  @trials += 1
+  for edit pair in @pairs { pair.end_trial() }
+}

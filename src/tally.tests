@@ -1,0 +1,55 @@
+import ./mesh { Point }
+import ./samples { radio_link }
+
+// The second pair's routes share link 1.
+const network = Mesh {
+  sites: [],
+  links: List.filled(4, radio_link((0.0, 0.0), (1.0, 0.0), 10.0)),
+  pairs: [
+    Pair { name: "diverse", primary: [0, 1], backup: [2] },
+    Pair { name: "shared", primary: [0, 1], backup: [1, 3] },
+  ],
+}
+
+fn spell_of(seconds: Size, links: [LinkId]) -> Spell {
+  Spell { start: 7, end: 7 + seconds, faded: Map.of(links, link => (link, Point.zero())) }
+}
+
+fn tally_of(trials: [List<Spell>]) -> Tally {
+  var tally = Tally.new(network)
+  for spells in trials {
+    for spell in spells { tally.record(spell) }
+    tally.end_trial()
+  }
+
+  tally
+}
+
+fn PairTally.counts(self) -> (Int, Int, Int) { (@primary_seconds, @backup_seconds, @joint_seconds) }
+
+test "routes that fail one after the other have no joint outage" {
+  tally = tally_of([[spell_of(10, [0]), spell_of(20, [2]), spell_of(5, [])]])
+  expect tally.seconds == 35 and tally.link_seconds == [10, 0, 20, 0]
+  expect tally.pairs[0].counts() == (10, 20, 0)
+}
+
+test "two faded links on one route count once" {
+  expect tally_of([[spell_of(10, [0, 1, 2])]]).pairs[0].counts() == (10, 10, 10)
+}
+
+test "a link on both routes takes both down" {
+  expect tally_of([[spell_of(3, [1])]]).pairs.map(pair => pair.counts()) == [(3, 0, 0), (3, 3, 3)]
+}
+
+test "a cell counts once however many joint outages it causes" {
+  twice = [spell_of(1, [0, 2]), spell_of(1, []), spell_of(1, [1, 2])]
+  tally = tally_of([twice, [spell_of(9, [0])], [spell_of(4, [0, 2])]])
+  expect tally.trials == 3 and tally.pairs.map(pair => pair.joint_cells) == [2, 1]
+}
+
+type SampleLink = Int where 0 <= it < 4
+
+test "the order of the trials makes no difference" (trials: List<List<List<SampleLink>>>) {
+  spells = trials.map(seconds => seconds.map(links => spell_of(1, links.map(link => Size(link)))))
+  expect tally_of(spells) == tally_of(spells.reversed())
+}
