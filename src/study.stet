@@ -1,10 +1,11 @@
 // Reads the JSON file that an engineer writes, checks it, and turns its names into a Mesh.
 import json { Json }
+import ./area { Grid, SideKm }
 import ./attenuation { Gigahertz, Polarization }
 import ./mesh { Link, LinkId, Mesh, Pair, Point, Radio, Site }
 import ./storm { City, Storms }
 
-pub data Study { mesh: Mesh, city: City, storms: Storms }
+pub data Study { mesh: Mesh, city: City, storms: Storms, grid: Grid }
 
 // What's wrong with the file, in words for its author.
 pub data Invalid { message: Text }
@@ -20,6 +21,7 @@ data StudyFile {
   links: List<LinkEntry>,
   pairs: List<PairEntry>,
   storms: Storms,
+  area_km: SideKm = 1.0,
 }
 
 data SiteEntry { name: Name, x_km: Coordinate, y_km: Coordinate }
@@ -44,7 +46,12 @@ pub fn parse(source: [u8]) -> Study {
   }
 
   network = build_mesh(file)
-  Study { mesh: network, city: City.around(network.sites), storms: file.storms }
+  Study {
+    mesh: network,
+    city: City.around(network.sites),
+    storms: file.storms,
+    grid: Grid { side_km: file.area_km },
+  }
 }
 
 fn build_mesh(file: StudyFile) -> Mesh {

@@ -39,26 +39,27 @@ fn problem_with(piece: Str, replacement: Str) -> Text {
 }
 
 test problem_with {
-  `"name": "B"`, `"name": "A"`         => `two sites are named "A"`
-  `"name": "cb"`, `"name": "ab"`       => `two links are named "ab"`
+  `"name": "B"`, `"name": "A"`           => `two sites are named "A"`
+  `"name": "cb"`, `"name": "ab"`         => `two links are named "ab"`
   `"pairs": [`, `"pairs": [{"name": "clinic", "primary": ["ab"], "backup": ["ab"]},` => `two pairs are named "clinic"`
-  `"name": "B"`, `"name": " "`         => `"sites[1].name": can't be blank`
-  `"x_km": 3`, `"x_km": 1e9`           => `"sites[1].x_km": must be -20000 to 20000`
-  `"to": "C"`, `"to": "D"`             => `link "ac": there's no site "D"`
-  `"from": "C"`, `"from": "B"`         => `link "cb": its two ends are in the same place`
-  `"ghz": 38,`, ""                     => `link "ab": a radio link needs ghz`
-  `"ghz": 38`, `"ghz": 0.5`            => `"links[0].ghz": must be 1 to 1000`
-  `, "margin_db": 30`, ""              => `link "ab": a radio link needs margin_db`
-  `"margin_db": 30`, `"margin_db": -1` => `"links[0].margin_db": can't be negative`
-  `"fiber"`, `"fiber", "ghz": 80`      => `link "ac": a fiber link has no ghz or polarization`
-  `"fiber"`, `"fiber", "margin_db": 6` => "nothing"
-  `["ac"]`, `[]`                       => `"pairs[0].backup": must name at least one link`
-  `["ac"]`, `["ca"]`                   => `the backup route of "clinic": there's no link "ca"`
-  `"min": 1,`, `"min": 5,`             => `"storms.radius_km": has a min that's above its max`
-  `"min": 1,`, `"min": 0,`             => `"storms.radius_km": must be 0.01 to 1000`
-  `"min": 20`, `"min": -1`             => `"storms.core_mm_per_h": must be 0 to 10000`
-  `"min": 15`, `"min": 0`              => `"storms.speed_km_per_h": must be 0.1 to 1000`
-  "0.25", "1.5"                        => `"storms.roughness": must be 0 to 1`
+  `"name": "B"`, `"name": " "`           => `"sites[1].name": can't be blank`
+  `"x_km": 3`, `"x_km": 1e9`             => `"sites[1].x_km": must be -20000 to 20000`
+  `"to": "C"`, `"to": "D"`               => `link "ac": there's no site "D"`
+  `"from": "C"`, `"from": "B"`           => `link "cb": its two ends are in the same place`
+  `"ghz": 38,`, ""                       => `link "ab": a radio link needs ghz`
+  `"ghz": 38`, `"ghz": 0.5`              => `"links[0].ghz": must be 1 to 1000`
+  `, "margin_db": 30`, ""                => `link "ab": a radio link needs margin_db`
+  `"margin_db": 30`, `"margin_db": -1`   => `"links[0].margin_db": can't be negative`
+  `"fiber"`, `"fiber", "ghz": 80`        => `link "ac": a fiber link has no ghz or polarization`
+  `"fiber"`, `"fiber", "margin_db": 6`   => "nothing"
+  `["ac"]`, `[]`                         => `"pairs[0].backup": must name at least one link`
+  `["ac"]`, `["ca"]`                     => `the backup route of "clinic": there's no link "ca"`
+  `"min": 1,`, `"min": 5,`               => `"storms.radius_km": has a min that's above its max`
+  `"min": 1,`, `"min": 0,`               => `"storms.radius_km": must be 0.01 to 1000`
+  `"min": 20`, `"min": -1`               => `"storms.core_mm_per_h": must be 0 to 10000`
+  `"min": 15`, `"min": 0`                => `"storms.speed_km_per_h": must be 0.1 to 1000`
+  "0.25", "1.5"                          => `"storms.roughness": must be 0 to 1`
+  `"storms":`, `"area_km": 0, "storms":` => `"area_km": must be 0.01 to 1000`
 }
 
 test "a route's links run either way, but each goes on from the last" {

@@ -1,9 +1,10 @@
 // Counts the outage seconds of each link, route and pair.
+import ./area { Cause, Grid }
 import ./fade { Faded }
 import ./mesh { LinkId, Mesh, Pair }
 import ./trial { Spell }
 
-pub fn is_down(route: [LinkId], faded: Faded) -> Bool { route.any(link => faded.has(link)) }
+fn is_down(route: [LinkId], faded: Faded) -> Bool { route.any(link => faded.has(link)) }
 
 pub type PairTally {
   pub readonly pair: Pair,
@@ -11,24 +12,27 @@ pub type PairTally {
   pub readonly backup_seconds: Int = 0,
   pub readonly joint_seconds: Int = 0,
   pub readonly joint_cells: Int = 0,  // The finished trials that had a joint outage.
-  is_hit: Bool = false,               // Whether the trial that's being recorded has had one.
+  pub readonly causes: Map<Cause, Int> = Map(),  // The joint seconds of each.
+  is_hit: Bool = false,  // Whether the trial that's being recorded has had one.
 }
   // A pair's joint outage seconds never exceed either route's own.
   claim 0 <= @joint_seconds <= min(@primary_seconds, @backup_seconds)
+
+  // Every joint outage second is charged to exactly one area.
+  claim @causes.values().sum() == @joint_seconds
 
   // A cell is only blamed if it caused a joint second, and no joint second is without a cell.
   claim 0 <= @joint_cells and @joint_cells + Int(@is_hit) <= @joint_seconds
   claim if @joint_seconds > 0 { @is_hit or @joint_cells > 0 }
 
-fn PairTally.record(edit self, spell: Spell) {
+fn PairTally.record(edit self, spell: Spell, grid: Grid) {
   claim has_counted(old self, self, spell)
 
-  is_primary_down = is_down(@pair.primary, spell.faded)
-  is_backup_down = is_down(@pair.backup, spell.faded)
-  if is_primary_down { @primary_seconds += spell.seconds() }
-  if is_backup_down { @backup_seconds += spell.seconds() }
-  if is_primary_down and is_backup_down {
+  if is_down(@pair.primary, spell.faded) { @primary_seconds += spell.seconds() }
+  if is_down(@pair.backup, spell.faded) { @backup_seconds += spell.seconds() }
+  if area.find_cause(@pair, spell.faded, grid) is some(cause) {
     @joint_seconds += spell.seconds()
+    @causes.get_or_insert(cause, 0) += spell.seconds()
     @is_hit = true
   }
 }
@@ -52,6 +56,7 @@ fn PairTally.end_trial(edit self) {
 
 // Everything here is a sum of whole numbers, so the order of the trials makes no difference.
 pub type Tally {
+  grid: Grid,
   pub readonly trials: Int = 0,
   pub readonly seconds: Int = 0,
   pub readonly link_seconds: List<Int>,
@@ -65,8 +70,9 @@ pub type Tally {
     pair.primary_seconds + pair.backup_seconds - pair.joint_seconds <= @seconds
   }
 
-pub fn Tally.new(network: Mesh) -> Tally {
+pub fn Tally.new(network: Mesh, grid: Grid) -> Tally {
   Tally {
+    grid,
     link_seconds: List.filled(network.links.size, 0),
     pairs: network.pairs.map(pair => PairTally { pair }),
   }
@@ -88,7 +94,7 @@ pub fn Tally.record(edit self, spell: Spell) {
     if spell.faded.has(link) { down += spell.seconds() }
   }
 
-  for edit pair in @pairs { pair.record(spell) }
+  for edit pair in @pairs { pair.record(spell, @grid) }
 }
 
 pub fn Tally.end_trial(edit self) {

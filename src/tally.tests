@@ -1,3 +1,4 @@
+import ./area { Square }
 import ./mesh { Point }
 import ./samples { radio_link }
 
@@ -11,12 +12,17 @@ const network = Mesh {
   ],
 }
 
+// Link n has its hot spot at x = n.
 fn spell_of(seconds: Size, links: [LinkId]) -> Spell {
-  Spell { start: 7, end: 7 + seconds, faded: Map.of(links, link => (link, Point.zero())) }
+  Spell {
+    start: 7,
+    end: 7 + seconds,
+    faded: Map.of(links, link => (link, Point { x: F64(link), y: 0.0 })),
+  }
 }
 
 fn tally_of(trials: [List<Spell>]) -> Tally {
-  var tally = Tally.new(network)
+  var tally = Tally.new(network, Grid { side_km: 1.0 })
   for spells in trials {
     for spell in spells { tally.record(spell) }
     tally.end_trial()
@@ -45,6 +51,14 @@ test "a cell counts once however many joint outages it causes" {
   twice = [spell_of(1, [0, 2]), spell_of(1, []), spell_of(1, [1, 2])]
   tally = tally_of([twice, [spell_of(9, [0])], [spell_of(4, [0, 2])]])
   expect tally.trials == 3 and tally.pairs.map(pair => pair.joint_cells) == [2, 1]
+}
+
+test "joint seconds are charged to their causes" {
+  tally = tally_of([[spell_of(2, [0, 2]), spell_of(30, [0, 1, 2])], [spell_of(5, [0, 2])]])
+  expect tally.pairs[0].causes == Map.of_pairs([
+    (Cause { square: Square { column: 1, row: 0 }, primary_link: 0, backup_link: 2 }, 7),
+    (Cause { square: Square { column: 2, row: 0 }, primary_link: 1, backup_link: 2 }, 30),
+  ])
 }
 
 type SampleLink = Int where 0 <= it < 4

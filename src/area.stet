@@ -1,0 +1,54 @@
+// Works out where in the city a joint outage happened.
+import ./fade { Faded }
+import ./mesh { LinkId, Pair, Point }
+
+pub type SideKm = F64 where 0.01 <= it <= 1000.0, "must be 0.01 to 1000"
+
+// A grid of squares, one of which is centered on the origin.
+pub data Grid { side_km: SideKm }
+pub data Square { column: Int, row: Int }
+
+pub fn Grid.square_of(self, point: Point) -> Square {
+  Square { column: @index_of(point.x), row: @index_of(point.y) }
+}
+
+fn Grid.index_of(self, km: F64) -> Int {
+  (km / @side_km + 0.5).floor().to_int() else panic("a hot spot lies between sites, in bounds")
+}
+
+pub fn Grid.center_of(self, square: Square) -> Point {
+  Point { x: F64(square.column), y: F64(square.row) }.scale(@side_km)
+}
+
+// A faded link from each route, and the square that lies midway between their hot spots.
+pub data Cause { square: Square, primary_link: LinkId, backup_link: LinkId }
+
+// Blames the two faded links whose hot spots are nearest each other, or in a tie the ones that come
+// first on their routes. Returns none unless both routes are down.
+pub fn find_cause(pair: Pair, faded: Faded, grid: Grid) -> Cause? {
+  claim (result is not none)
+    == (pair.primary.any(link => faded.has(link)) and pair.backup.any(link => faded.has(link)))
+
+  // A link that's working, or that's on neither route, is never blamed.
+  claim if result is some(cause) {
+    pair.primary.has(cause.primary_link)
+      and faded.has(cause.primary_link)
+      and pair.backup.has(cause.backup_link)
+      and faded.has(cause.backup_link)
+  }
+
+  var nearest: Cause? = none, nearest_km = 0.0
+  for primary_link in pair.primary {
+    primary_spot = faded.get(primary_link) else continue
+    for backup_link in pair.backup {
+      backup_spot = faded.get(backup_link) else continue
+      km = mesh.distance(primary_spot, backup_spot)
+      if nearest is none or km < nearest_km {
+        square = grid.square_of(primary_spot.mix(backup_spot, 0.5))
+        (nearest, nearest_km) = (Cause { square, primary_link, backup_link }, km)
+      }
+    }
+  }
+
+  nearest
+}
