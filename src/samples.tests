@@ -23,3 +23,7 @@ pub fn radio_link(from: (F64, F64), to: (F64, F64), margin_db: F64) -> Link {
     medium: :radio(Radio { law: attenuation.power_law(38.0, :horizontal), margin_db }),
   }
 }
+
+// A small town with quick cells, so that a trial is cheap. "square" goes around both sides of the
+// town, "shared" has a link on both routes, and "safe" has a route that's all fiber.
+pub const town: [u8] = embed "../test/town.json"

@@ -1,0 +1,74 @@
+import ./fade
+import ./samples
+
+data PairCounts { primary: Int = 0, backup: Int = 0, joint: Int = 0, cells: Int = 0 }
+data Counts { trials: Int, seconds: Int, links: List<Int>, pairs: List<PairCounts> }
+
+fn counts_of(totals: Tally) -> Counts {
+  pairs = totals.pairs.map(pair => PairCounts {
+    primary: pair.primary_seconds,
+    backup: pair.backup_seconds,
+    joint: pair.joint_seconds,
+    cells: pair.joint_cells,
+  })
+
+  Counts { trials: totals.trials, seconds: totals.seconds, links: totals.link_seconds, pairs }
+}
+
+// Counts as the spec describes, one second at a time, with no workers, spells or Tally.
+fn count_plainly(plan: Study, seed: Int, cells: Int) -> Counts {
+  var counts = Counts {
+    trials: cells,
+    seconds: 0,
+    links: List.filled(plan.mesh.links.size, 0),
+    pairs: List.filled(plan.mesh.pairs.size, PairCounts {}),
+  }
+
+  for number in 0..cells {
+    cell = plan.storms.draw_cell(plan.city, seed, number)
+    var hit = Set<Int>()
+    for second in 0..cell.seconds {
+      counts.seconds += 1
+      down = plan.mesh.links.map(link => fade.is_faded(link, cell, second))
+      for link, is_down in down { counts.links[link] += Int(is_down) }
+      for at, pair in plan.mesh.pairs {
+        primary = pair.primary.any(link => down[link])
+        backup = pair.backup.any(link => down[link])
+        counts.pairs[at].primary += Int(primary)
+        counts.pairs[at].backup += Int(backup)
+        counts.pairs[at].joint += Int(primary and backup)
+        if primary and backup and hit.add(at) { counts.pairs[at].cells += 1 }
+      }
+    }
+  }
+
+  counts
+}
+
+type Few = Int where 1 <= it <= 6
+
+test "the workers agree with a plain count" (seed: Int, cells: Few, workers: Few) {
+  plan = study.parse(samples.town)
+  expect counts_of(run_trials(plan, seed, cells, workers)) == count_plainly(plan, seed, cells)
+}
+
+fn are_joint_tallies_in_bounds() -> Bool {
+  Ledger.totals().pairs.all(pair => {
+    pair.joint_seconds <= pair.primary_seconds and pair.joint_seconds <= pair.backup_seconds
+  })
+}
+
+test "however the workers take turns, joint tallies stay in bounds and the result is the same" {
+  plan = study.parse(samples.town)
+  alone = run_trials(plan, 1, 6, 1)
+  expect alone.pairs[1].joint_cells >= 2
+    and alone.pairs[1].joint_seconds < alone.pairs[1].backup_seconds
+
+  with Ledger = open_books(plan, 6) {
+    always(are_joint_tallies_in_bounds, () => {
+      simulate(only: [], () => cores.each(3, _ => work(plan, 1)))
+    })
+
+    expect Ledger.totals() == alone
+  }
+}
