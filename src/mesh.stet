@@ -21,3 +21,5 @@ pub data Mesh { sites: List<Site>, links: List<Link>, pairs: List<Pair> }
 pub fn distance(a: Point, b: Point) -> F64 { (a - b).length() }
 
 pub fn Link.length_km(self) -> F64 { distance(@from, @to) }
+
+pub fn Mesh.link_name(self, id: LinkId) -> Text { @links[id].name }
