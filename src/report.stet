@@ -1,0 +1,107 @@
+// Lays out the findings as plain text. Names only appear in tables, which make them safe to print.
+import unicode
+import ./findings { AreaFinding, Findings, PairFinding }
+
+// Shows each pair's `areas_shown` worst areas, and adds up the rest on one line.
+pub fn as_text(found: Findings, areas_shown: Size) -> Text {
+  heading = "{found.cells.with_noun("cell")}, {found.trial_seconds.with_noun("trial second")}"
+  sections = [
+    "{heading}, seed {found.seed}\n",
+    pair_section(found),
+    shared_link_section(found),
+    area_section(found, areas_shown),
+    link_section(found),
+  ]
+
+  sections.filter(text => not text.is_empty()).join("\n")
+}
+
+fn pair_section(found: Findings) -> Text {
+  rows: List<List<Text>> = found.pairs.map(pair => [
+    pair.name,
+    pair.joint_seconds.with_commas(),
+    percent(pair.joint_seconds, found.trial_seconds),
+    pair.joint_cells.with_commas(),
+    pair.primary_seconds.with_commas(),
+    pair.backup_seconds.with_commas(),
+    percent(pair.joint_seconds, min(pair.primary_seconds, pair.backup_seconds)),
+  ])
+
+  section(
+    "Outage seconds by pair, worst first",
+    ["Pair", "Joint", "Of trials", "Cells", "Primary", "Backup", "Overlap"],
+    [:left, :right, :right, :right, :right, :right, :right],
+    rows,
+  )
+}
+
+fn shared_link_section(found: Findings) -> Text {
+  var rows = List<List<Text>>()
+  for pair in found.pairs {
+    if not pair.shared_links.is_empty() { rows.push([pair.name, pair.shared_links.join(", ")]) }
+  }
+
+  section("Pairs whose routes aren't diverse", ["Pair", "Links on both routes"], [], rows)
+}
+
+fn area_section(found: Findings, shown: Size) -> Text {
+  var rows = List<List<Text>>()
+  for pair in found.pairs {
+    listed = pair.areas.first_items(shown)
+    for square in listed { rows.push(area_row(pair, square)) }
+    if listed.size < pair.areas.size { rows.push(other_areas_row(pair, pair.areas[listed.size..])) }
+  }
+
+  section(
+    "Shared areas behind the joint outages, in {found.area_km} km squares",
+    ["Pair", "Joint", "Share", "Center (km)", "Nearest site", "Links most to blame"],
+    [:left, :right, :right],
+    rows,
+  )
+}
+
+fn area_row(pair: PairFinding, square: AreaFinding) -> List<Text> {
+  worst = square.causes.first() else panic("an area is only listed if it has a cause")
+  [
+    pair.name,
+    square.joint_seconds.with_commas(),
+    percent(square.joint_seconds, pair.joint_seconds),
+    "{square.x_km.to_fixed(2)}, {square.y_km.to_fixed(2)}",
+    square.nearest_site,
+    "{worst.primary_link} + {worst.backup_link}",
+  ]
+}
+
+fn other_areas_row(pair: PairFinding, others: [AreaFinding]) -> List<Text> {
+  seconds = others.sum(square => square.joint_seconds)
+  count = others.size.with_noun("other")
+  [pair.name, seconds.with_commas(), percent(seconds, pair.joint_seconds), count]
+}
+
+fn link_section(found: Findings) -> Text {
+  rows: List<List<Text>> = found.links.map(link => [
+    link.name,
+    link.outage_seconds.with_commas(),
+    percent(link.outage_seconds, found.trial_seconds),
+  ])
+
+  section(
+    "Outage seconds by link, worst first",
+    ["Link", "Outage", "Of trials"],
+    [:left, :right, :right],
+    rows,
+  )
+}
+
+// A section with no rows is left out.
+fn section(title: Str, header: List<Text>, aligns: [unicode.Align], rows: [List<Text>]) -> Text {
+  if rows.is_empty() { return "" }
+  "{title}\n{unicode.format_table([header] + rows, aligns)}"
+}
+
+// An outage that's rare is never rounded down to look like none.
+fn percent(part: Int, whole: Int) -> Text {
+  if whole == 0 { return "-" }
+  value = 100.0 * F64(part) / F64(whole)
+  if part > 0 and value < 0.01 { "<0.01%" } else { "{value.to_fixed(2)}%" }
+}

@@ -1,0 +1,81 @@
+import ./findings { CauseFinding, LinkFinding }
+
+fn area_at(x_km: F64, joint_seconds: Int) -> AreaFinding {
+  causes = [CauseFinding { primary_link: "roof", backup_link: "mast", joint_seconds }]
+  AreaFinding { x_km, y_km: -1.0, nearest_site: "Depot", joint_seconds, causes }
+}
+
+const clinic = PairFinding {
+  name: "clinic",
+  joint_seconds: 1000,
+  joint_cells: 7,
+  primary_seconds: 4000,
+  backup_seconds: 2000,
+  shared_links: ["duct"],
+  areas: [area_at(0.5, 600), area_at(1.0, 300), area_at(1.5, 100)],
+}
+
+const school = PairFinding {
+  name: "school",
+  joint_seconds: 0,
+  joint_cells: 0,
+  primary_seconds: 4000,
+  backup_seconds: 0,
+  shared_links: [],
+  areas: [],
+}
+
+const sample = Findings {
+  seed: 9,
+  cells: 50,
+  trial_seconds: 80_000,
+  area_km: 0.5,
+  pairs: [clinic, school],
+  links: [LinkFinding { name: "roof", outage_seconds: 4000 }],
+}
+
+test "a report has every section" {
+  expect as_text(sample, 1) == """
+    50 cells, 80,000 trial seconds, seed 9
+
+    Outage seconds by pair, worst first
+    Pair    Joint  Of trials  Cells  Primary  Backup  Overlap
+    clinic  1,000      1.25%      7    4,000   2,000   50.00%
+    school      0      0.00%      0    4,000       0        -
+
+    Pairs whose routes aren't diverse
+    Pair    Links on both routes
+    clinic  duct
+
+    Shared areas behind the joint outages, in 0.5 km squares
+    Pair    Joint   Share  Center (km)  Nearest site  Links most to blame
+    clinic    600  60.00%  0.50, -1.00  Depot         roof + mast
+    clinic    400  40.00%  2 others
+
+    Outage seconds by link, worst first
+    Link  Outage  Of trials
+    roof   4,000      5.00%
+
+    """
+}
+
+test "there's no line for other areas if all are shown" {
+  expect not as_text(sample, each(3, 4)).contains("other")
+}
+
+test "empty sections are left out" {
+  expect as_text(Findings { ..sample, pairs: [], links: [] }, 3)
+    == "50 cells, 80,000 trial seconds, seed 9\n"
+}
+
+test "a name can't send commands to the terminal" {
+  pairs = [PairFinding { ..clinic, name: "\u{1b}[2J" }]
+  expect not as_text(Findings { ..sample, pairs }, 3).contains("\u{1b}")
+}
+
+test percent {
+  0, 0         => "-"
+  0, 5         => "0.00%"
+  1, 1_000_000 => "<0.01%"
+  1, 3         => "33.33%"
+}
