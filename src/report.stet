@@ -3,7 +3,7 @@ import unicode
 import ./findings { AreaFinding, Findings, PairFinding }
 
 // Shows each pair's `areas_shown` worst areas, and adds up the rest on one line.
-pub fn as_text(found: Findings, areas_shown: Size) -> Text {
+pub fn as_text(found: Findings, areas_shown: Int) -> Text {
   heading = "{found.cells.with_noun("cell")}, {found.trial_seconds.with_noun("trial second")}"
   sections = [
     "{heading}, seed {found.seed}\n",
@@ -44,7 +44,7 @@ fn shared_link_section(found: Findings) -> Text {
   section("Pairs whose routes aren't diverse", ["Pair", "Links on both routes"], [], rows)
 }
 
-fn area_section(found: Findings, shown: Size) -> Text {
+fn area_section(found: Findings, shown: Int) -> Text {
   var rows = List<List<Text>>()
   for pair in found.pairs {
     listed = pair.areas.first_items(shown)
