@@ -23,9 +23,6 @@ pub fn power_law(frequency: Gigahertz, polarization: Polarization) -> PowerLaw {
 
 pub fn PowerLaw.db_per_km(self, mm_per_h: F64) -> F64 { @k * mm_per_h.pow(@alpha) }
 
-// Returns the rain rate, in mm/h, that causes this loss.
-pub fn PowerLaw.rate_for(self, db_per_km: F64) -> F64 { (db_per_km / @k).pow(1.0 / @alpha) }
-
 // A straight line plus some bell curves, over the logarithm of the frequency. Each bell is a
 // height, a center and a width.
 data Curve { bells: List<(F64, F64, F64)>, slope: F64, intercept: F64 }

@@ -21,13 +21,12 @@ test "the curves give the tabulated coefficients" {
   expect (law.alpha - row.alpha).abs() < 0.0001
 }
 
-test "at every frequency, harder rain costs more, and rate_for undoes db_per_km" {
+test "at every frequency, harder rain costs more" {
   for ghz in 1..=1000 {
     for polarization in Polarization.all {
       law = power_law(F64(ghz), polarization)
       expect law.db_per_km(0.0) == 0.0
       expect 0.0 < law.db_per_km(50.0) < law.db_per_km(51.0)
-      expect (law.rate_for(law.db_per_km(50.0)) - 50.0).abs() < 1e-9
     }
   }
 }

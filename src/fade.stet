@@ -27,23 +27,51 @@ pub fn is_faded(link: Link, cell: Cell, second: Int) -> Bool {
 // A loss that just equals the margin isn't past it.
 fn hot_spot_if_faded(link: Link, cell: Cell, second: Int) -> Point? {
   :radio(radio) = link.medium else return none
-  loss = measure_loss(link, radio, cell, cell.center_at(second))
+  center = cell.center_at(second)
+  wet = try wet_stretch(link, cell, center)
+
+  // Usually even the hardest rain possible can't use up the margin, and this is far quicker than
+  // measuring. The extra tenth of a percent covers rounding.
+  most_db = radio.law.db_per_km(wet.rate_ceiling) * wet.length_km() * 1.001
+  if most_db <= radio.margin_db { return none }
+
+  loss = measure_loss(link, radio, cell, center, wet)
   if loss.db > radio.margin_db { loss.hot_spot } else { none }
+}
+
+// The pieces `first..end`, of a link's `pieces` equal ones. It isn't raining on the rest.
+data Stretch { first: Int, end: Int, pieces: Int, piece_km: F64, rate_ceiling: F64 }
+
+fn Stretch.length_km(self) -> F64 { F64(@end - @first) * @piece_km }
+
+// Returns none if the cell doesn't touch the link.
+fn wet_stretch(link: Link, cell: Cell, center: Point) -> Stretch? {
+  course = link.to - link.from
+  abreast = (center - link.from).dot(course) / course.length_squared()  // 0 is `from`, and 1 `to`.
+  nearest = link.from.mix(link.to, abreast.clamp(0.0, 1.0))
+  rate_ceiling = cell.rate_ceiling(nearest - center)
+  if rate_ceiling == 0.0 { return none }
+
+  length = link.length_km()
+  pieces = (length / cell.radius_km * pieces_per_radius).ceil().to_int(1, 1 << 32)
+    else panic("the bounds on sites and storms limit the pieces")
+
+  // The cell may reach past either end of the link, so its edges are clamped to them.
+  reach = cell.radius_km / length
+  first = ((abreast - reach) * F64(pieces)).floor().to_int_clamped(0, pieces)
+  end = ((abreast + reach) * F64(pieces)).ceil().to_int_clamped(0, pieces)
+  Stretch { first, end, pieces, piece_km: length / F64(pieces), rate_ceiling }
 }
 
 data Loss { db: F64, hot_spot: Point }
 
 // Adds up the loss along the link, taking the rain in the middle of each piece for all of it.
-fn measure_loss(link: Link, radio: Radio, cell: Cell, center: Point) -> Loss {
-  length = link.length_km()
-  pieces = (length / cell.radius_km * pieces_per_radius).ceil().to_int()
-    else panic("the bounds on sites and storms limit the pieces")
-
+fn measure_loss(link: Link, radio: Radio, cell: Cell, center: Point, wet: Stretch) -> Loss {
   var loss = Loss { db: 0.0, hot_spot: link.from }, hardest = 0.0
-  for piece in 0..pieces {
-    at = link.from.mix(link.to, (F64(piece) + 0.5) / F64(pieces))
+  for piece in wet.first..wet.end {
+    at = link.from.mix(link.to, (F64(piece) + 0.5) / F64(wet.pieces))
     rate = cell.rate_at(at - center)
-    loss.db += radio.law.db_per_km(rate) * length / F64(pieces)
+    loss.db += radio.law.db_per_km(rate) * wet.piece_km
     if rate > hardest { (hardest, loss.hot_spot) = (rate, at) }
   }
 

@@ -90,6 +90,9 @@ pub fn Cell.rate_at(self, offset: Point) -> F64 {
   @smooth_rate(offset) * (1.0 + @roughness * @texture.sample(offset.x, offset.y))
 }
 
+// Returns the most that it can rain at this distance from the center, or beyond.
+pub fn Cell.rate_ceiling(self, offset: Point) -> F64 { @smooth_rate(offset) * (1.0 + @roughness) }
+
 // The rate before the texture is applied: a dome that falls to nothing at the cell's edge.
 fn Cell.smooth_rate(self, offset: Point) -> F64 {
   depth = 1.0 - offset.length_squared() / (@radius_km * @radius_km)
