@@ -1,6 +1,7 @@
 // Turns a tally into what an engineer wants to know: the pairs in order of failure, and the areas
 // to blame. A tally's causes are in whatever order the workers found them, so every sort here
 // breaks all ties.
+import json { Json }
 import ./area { Cause, Square }
 import ./mesh
 import ./study { Study }
@@ -35,6 +36,8 @@ pub data AreaFinding {
 
 pub data CauseFinding { primary_link: Text, backup_link: Text, joint_seconds: Int }
 pub data LinkFinding { name: Text, outage_seconds: Int }
+
+pub Findings is Json
 
 pub fn summarize(plan: Study, seed: Int, totals: Tally) -> Findings {
   links = List.filled_by(plan.mesh.links.size, id => LinkFinding {

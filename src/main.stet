@@ -4,6 +4,7 @@
 import cli
 import cores
 import io
+import json
 import system
 import ./findings
 import ./report
@@ -17,6 +18,7 @@ data Options {
   seed: Int = 1,            // chooses the cells
   workers: WorkerCount?,    // how many run at once, or else one for each core
   areas: AreaCount = 3,     // how many shared areas to list for each pair
+  json: Bool,               // print JSON, which has every area
 }
 
 type AreaCount = Int where it >= 1
@@ -34,7 +36,13 @@ fn read_study(file: cli.FileOrDash) -> study.Study {
 fn run(options: Options) {
   plan = read_study(options.study)
   totals = workers.run_trials(plan, options.seed, options.cells, options.workers else cores.count())
-  output = report.as_text(findings.summarize(plan, options.seed, totals), options.areas)
+  found = findings.summarize(plan, options.seed, totals)
+  output = if options.json {
+    json.pretty(json.encode(found)) + "\n"
+  } else {
+    report.as_text(found, options.areas)
+  }
+
   io.with_stdout(print => print(output)) catch e {
     fail Failure.write_failed("the report is incomplete: {e.text()}")
   }

@@ -1,4 +1,5 @@
 // These tests run the real main on a simulated machine.
+import json
 import server/scenarios { CommandResult, run_command, start_command, write_file }
 import ./samples
 
@@ -25,6 +26,17 @@ test "the seed changes the report, and the number of workers doesn't" with scena
 
     other = run_command("town.json --cells 8 --areas 2 --seed 2").stdout
     expect other.contains("seed 2") and other.lines()[1..] != town_report.lines()[1..]
+  })
+}
+
+test "the JSON has the report's figures, and every area" with scenarios {
+  with_tool(() => {
+    found =
+      json.decode<findings.Findings>(run_command("town.json --cells 8 --areas 1 --json").stdout)
+    expect report.as_text(found, 2) == town_report
+    for pair in found.pairs {
+      expect pair.areas.sum(square => square.joint_seconds) == pair.joint_seconds
+    }
   })
 }
 

@@ -6,10 +6,10 @@ here=$(dirname "$0")
 "$PROGRAM" "$here/town.json" --cells 8 --areas 2 | diff "$here/town.txt" -
 
 # The town's trials are so short that the workers are always competing for the ledger.
-"$PROGRAM" "$here/town.json" --cells 20000 --areas 99 --workers 1 > alone
-grep -q '^20,000 cells' alone
+"$PROGRAM" "$here/town.json" --cells 20000 --json --workers 1 > alone
+grep -q '"cells": 20000,' alone
 for workers in 2 7 256; do
-  "$PROGRAM" "$here/town.json" --cells 20000 --areas 99 --workers $workers | diff alone -
+  "$PROGRAM" "$here/town.json" --cells 20000 --json --workers $workers | diff alone -
 done
 
 code=0
