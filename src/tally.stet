@@ -71,6 +71,10 @@ pub type Tally {
   }
 
 pub fn Tally.new(network: Mesh, grid: Grid) -> Tally {
+  claim result.trials == 0 and result.seconds == 0
+  claim result.pairs.map(counts => counts.pair) == network.pairs
+  claim every counts in result.pairs { counts.primary_seconds == 0 and counts.backup_seconds == 0 }
+
   Tally {
     grid,
     link_seconds: List.filled(network.links.size, 0),
@@ -98,6 +102,18 @@ pub fn Tally.record(edit self, spell: Spell) {
 }
 
 pub fn Tally.end_trial(edit self) {
+  // Ending a trial counts it, and changes no count of seconds.
+  claim @trials == old @trials + 1
+  claim @seconds == old @seconds and @link_seconds == old @link_seconds
+  claim @pairs.size == (old @pairs).size
+  claim every at, before in old @pairs {
+    identical(@pairs[at], PairTally {
+      ..before,
+      joint_cells: @pairs[at].joint_cells,
+      is_hit: false,
+    })
+  }
+
   @trials += 1
   for edit pair in @pairs { pair.end_trial() }
 }
