@@ -17,3 +17,23 @@
 4. Results for a given seed are the same whatever the number of workers.
 5. Every trial second is counted exactly once.
 6. Every joint outage second is charged to exactly one shared area.
+
+## Other rules
+- A loss that equals a link's margin isn't past it. A link recovers in the first second that it's
+  within its margin again.
+- A trial has the seconds in which its cell touches the circle around the sites. So a faraway site
+  lengthens the trials, and makes more cells miss the rest of the mesh.
+- A seed gives the same cells for the same sites and storms, whatever the links and pairs. A run with
+  more cells begins with the same ones.
+- Each link of a route has to go on from the one before, in either direction. A pair's two routes
+  needn't have the same ends.
+- A pair may have a link on both routes. The report says so, and that link's outages are joint ones.
+- A study is refused if it has an unknown field, a blank or repeated name, a radio link whose ends
+  are in the same place, or a fiber link with a frequency or a polarization.
+- These bounds keep the counts from overflowing and the formulas in their range: coordinates within
+  20,000 km of the origin, 1 to 1,000 GHz, radii and area sides of 0.01 to 1,000 km, speeds of 0.1 to
+  1,000 km/h, core rates up to 10,000 mm/h, headings within 360 degrees of north, a billion cells and
+  256 workers.
+- The grid has a square centered on the origin, and a square includes its west and south edges.
+- Pairs that tie on seconds and cells, and links that tie on seconds, stay in the study's order.
+  Areas that tie go from west to east, and then from south to north.
