@@ -44,6 +44,7 @@ test problem_with {
   `"pairs": [`, `"pairs": [{"name": "clinic", "primary": ["ab"], "backup": ["ab"]},` => `two pairs are named "clinic"`
   `"name": "B"`, `"name": " "`           => `"sites[1].name": can't be blank`
   `"x_km": 3`, `"x_km": 1e9`             => `"sites[1].x_km": must be -20000 to 20000`
+  `"from": "C"`, `"from": "E"`           => `link "cb": there's no site "E"`
   `"to": "C"`, `"to": "D"`               => `link "ac": there's no site "D"`
   `"from": "C"`, `"from": "B"`           => `link "cb": its two ends are in the same place`
   `"ghz": 38,`, ""                       => `link "ab": a radio link needs ghz`
