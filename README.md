@@ -55,8 +55,8 @@ Proved:
   and the joint outage exactly when both routes are down in the same second.
 - Each trial is handed out once, and the worker that gets it runs it once. A trial's seconds are
   split into runs with no gap or overlap, and recording a run adds just its seconds.
-- The seconds that the tally charges to a pair's areas add up to its joint seconds. The links that
-  get the blame were faded, and are one from each route.
+- The seconds that the tally charges to a pair's areas add up to its joint seconds. The two links that
+  are picked as a second's cause are faded, and are one from each route.
 - Ranking keeps every pair, and puts those with more joint seconds first.
 
 Only tested:
@@ -65,4 +65,4 @@ Only tested:
 - That the proved steps are joined up rightly, against a plain second-by-second count.
 - That a seed's results are the same for any number of workers, in simulated orders and on real
   threads.
-- Reading the study, counting cells, choosing and grouping the areas, and printing the report.
+- Reading the study, counting cells, which area a second is charged to, and printing the report.
