@@ -1,43 +1,38 @@
 import random
 import extra/perlin
-import ./attenuation { PowerLaw }
+import ./attenuation { Polarization, PowerLaw }
+import ./plain
 import ./samples { radio_link, smooth_cell }
 
-const origin = Point { x: 0.0, y: 0.0 }
-
 // With this law, the loss is the rain's integral along the link.
-const linear = Radio { law: PowerLaw { k: 1.0, alpha: 1.0 }, margin_db: 0.0 }
-
-// The plain version, which measures every piece of the link and takes no shortcuts.
-fn plain_loss(link: Link, radio: Radio, cell: Cell, center: Point) -> Loss {
-  length = link.length_km()
-  pieces = (length / cell.radius_km * 16.0).ceil().to_int() else panic("the length isn't finite")
-  var loss = Loss { db: 0.0, hot_spot: link.from }, hardest = 0.0
-  for piece in 0..pieces {
-    at = link.from.mix(link.to, (F64(piece) + 0.5) / F64(pieces))
-    rate = cell.rate_at(at - center)
-    loss.db += radio.law.db_per_km(rate) * (length / F64(pieces))
-    if rate > hardest { (hardest, loss.hot_spot) = (rate, at) }
-  }
-
-  loss
-}
+const linear = PowerLaw { k: 1.0, alpha: 1.0 }
 
 fn Link.with_radio(self, law: PowerLaw, margin_db: F64) -> Link {
   Link { ..self, medium: :radio(Radio { law, margin_db }) }
 }
 
 test "the loss through a smooth cell's center is its dome's integral" {
-  loss = plain_loss(radio_link((-5.0, 0.0), (5.0, 0.0), 0.0), linear, smooth_cell, origin)
+  loss = plain.loss(radio_link((-5.0, 0.0), (5.0, 0.0), 0.0), linear, smooth_cell, 300)
   expect (loss.db - 16.0 / 15.0 * 100.0 * smooth_cell.radius_km).abs() < 0.01
 }
 
 test "the hot spot is where the link comes nearest to a smooth cell's center" {
-  loss = plain_loss(radio_link((-1.0, 0.5), (7.0, 0.5), 0.0), linear, smooth_cell, origin)
+  loss = plain.loss(radio_link((-1.0, 0.5), (7.0, 0.5), 0.0), linear, smooth_cell, 300)
   expect mesh.distance(loss.hot_spot, Point { x: 0.0, y: 0.5 }) < 0.04
 }
 
 // Margins on either side of the loss show any error in it, and any shortcut that hides a fade.
+// Returns whether it was raining on the link.
+fn check_both_margins(link: Link, law: PowerLaw, cell: Cell, second: Int) -> Bool {
+  loss = plain.loss(link, law, cell, second)
+  expect not is_faded(link.with_radio(law, loss.db), cell, second)
+  if loss.db == 0.0 { return false }
+
+  weaker = link.with_radio(law, loss.db * (1.0 - 1e-12))
+  expect hot_spot_if_faded(weaker, cell, second) == loss.hot_spot
+  true
+}
+
 test "a link is faded just past the plain version's loss, and not at it" (seed: Int) {
   var rng = random.new(seed)
   for _ in 0..50 {
@@ -52,14 +47,47 @@ test "a link is faded just past the plain version's loss, and not at it" (seed: 
       texture: perlin.Noise { grid_spacing: 1.0, seed: rng.next() },
     }
 
-    second = rng.below(cell.seconds)
-    loss = plain_loss(link, Radio { law, margin_db: 0.0 }, cell, cell.center_at(second))
-    expect not is_faded(link.with_radio(law, loss.db), cell, second)
-    if loss.db > 0.0 {
-      weaker = link.with_radio(law, loss.db * (1.0 - 1e-12))
-      expect hot_spot_if_faded(weaker, cell, second) == loss.hot_spot
-    }
+    _ = check_both_margins(link, law, cell, rng.below(cell.seconds))
   }
+}
+
+// Each power of ten between the two is as likely as the next.
+fn any_size(edit rng: random.Rng, low: F64, high: F64) -> F64 {
+  low * (high / low).pow(rng.float())
+}
+
+fn any_offset(edit rng: random.Rng, km: F64) -> Point {
+  angle = 7.0 * rng.float()
+  Point { x: angle.sin(), y: angle.cos() }.scale(km)
+}
+
+test "the same goes for any place, size, rain, radio and second that a study allows" (seed: Int) {
+  var rng = random.new(seed), wet = 0
+  for _ in 0..60 {
+    radius_km = any_size(edit rng, 0.01, 1000.0)
+    km_per_second = any_offset(edit rng, any_size(edit rng, 0.1, 1000.0) / 3600.0)
+    second = any_size(edit rng, 1.0, 60_000.0 / km_per_second.length()).to_int_clamped(0, 1 << 32)
+    center = any_offset(edit rng, any_size(edit rng, 1.0, 28_000.0))
+    cell = Cell {
+      start: center - km_per_second.scale(F64(second)),
+      km_per_second,
+      seconds: second + 1,
+      radius_km,
+      core_mm_per_h: any_size(edit rng, 0.01, 10_000.0),
+      roughness: [0.0, rng.float(), 1.0][rng.below(3)],
+      texture: perlin.Noise { grid_spacing: radius_km / 2.0, seed: rng.next(), octaves: 2 },
+    }
+
+    // The link passes through a spot that's under the cell, or just outside it.
+    spot = center + any_offset(edit rng, 1.1 * radius_km * rng.float())
+    course = any_offset(edit rng, min(radius_km * any_size(edit rng, 0.001, 300.0), 56_000.0))
+    from = spot - course.scale(rng.float())
+    link = Link { name: "", from, to: from + course, medium: :fiber }
+    law = attenuation.power_law(any_size(edit rng, 1.0, 1000.0), Polarization.all[rng.below(2)])
+    wet += Int(check_both_margins(link, law, cell, second))
+  }
+
+  expect wet >= 30
 }
 
 test "a link of almost no length is still measured" {

@@ -1,4 +1,4 @@
-import ./fade
+import ./plain
 import ./samples
 
 data PairCounts { primary: Int = 0, backup: Int = 0, joint: Int = 0, cells: Int = 0 }
@@ -29,7 +29,7 @@ fn count_plainly(plan: Study, seed: Int, cells: Int) -> Counts {
     var hit = Set<Int>()
     for second in 0..cell.seconds {
       counts.seconds += 1
-      down = plan.mesh.links.map(link => fade.is_faded(link, cell, second))
+      down = plan.mesh.links.map(link => plain.hot_spot(link, cell, second) is not none)
       for link, is_down in down { counts.links[link] += Int(is_down) }
       for at, pair in plan.mesh.pairs {
         primary = pair.primary.any(link => down[link])
@@ -50,6 +50,18 @@ type Few = Int where 1 <= it <= 6
 test "the workers agree with a plain count" (seed: Int, cells: Few, workers: Few) {
   plan = study.parse(samples.town)
   expect counts_of(run_trials(plan, seed, cells, workers)) == count_plainly(plan, seed, cells)
+}
+
+// Returns the sample town under other storms.
+fn town_with_speeds(min: F64, max: F64) -> Study {
+  study.parse(samples.town.replace(`"min": 400, "max": 600`, "\"min\": {min}, \"max\": {max}"))
+}
+
+test "slow cells, which take hours to cross, agree with a plain count" {
+  plan = town_with_speeds(0.5, 0.6)
+  counts = counts_of(run_trials(plan, 1, 2, 2))
+  expect counts == count_plainly(plan, 1, 2)
+  expect counts.pairs[1].joint > 3600
 }
 
 fn are_joint_tallies_in_bounds() -> Bool {
