@@ -1,4 +1,6 @@
 // Which links a rain cell has faded past their margins in one second.
+import ./attenuation { PowerLaw }
+import ./margin { Exposure }
 import ./mesh { Link, LinkId, Point, Radio }
 import ./storm { Cell }
 
@@ -21,19 +23,33 @@ pub fn faded_links(links: [Link], cell: Cell, second: Int) -> Faded {
 }
 
 pub fn is_faded(link: Link, cell: Cell, second: Int) -> Bool {
+  // A link is faded exactly when its loss in that second is past its margin.
+  claim if are_shortcuts_safe(link, cell, second) { result == margin.is_past(link, cell, second) }
+
   hot_spot_if_faded(link, cell, second) is not none
 }
 
-// A loss that just equals the margin isn't past it.
+// What the shortcuts take for granted: that there's no loss outside the wet stretch, and no more
+// than its ceiling inside. That rests on geometry and on `pow`, so it's only tested.
+spec fn are_shortcuts_safe(link: Link, cell: Cell, second: Int) -> Bool {
+  :radio(radio) = link.medium else return true
+  exposure = Exposure { link, law: radio.law, cell, center: cell.center_at(second) }
+  wet = wet_stretch(link, cell, exposure.center) else return exposure.db() == 0.0
+  is_dry_outside(exposure, wet) and exposure.db() <= wet.most_db(radio.law)
+}
+
+spec fn is_dry_outside(exposure: Exposure, wet: Stretch) -> Bool {
+  exposure.is_dry(0, wet.first) and exposure.is_dry(wet.end, exposure.pieces())
+}
+
 fn hot_spot_if_faded(link: Link, cell: Cell, second: Int) -> Point? {
   :radio(radio) = link.medium else return none
   center = cell.center_at(second)
   wet = try wet_stretch(link, cell, center)
 
   // Usually even the hardest rain possible can't use up the margin, and this is far quicker than
-  // measuring. The extra tenth of a percent covers rounding.
-  most_db = radio.law.db_per_km(wet.rate_ceiling) * wet.length_km() * 1.001
-  if most_db <= radio.margin_db { return none }
+  // measuring.
+  if wet.most_db(radio.law) <= radio.margin_db { return none }
 
   loss = measure_loss(link, radio, cell, center, wet)
   if loss.db > radio.margin_db { loss.hot_spot } else { none }
@@ -43,6 +59,11 @@ fn hot_spot_if_faded(link: Link, cell: Cell, second: Int) -> Point? {
 data Stretch { first: Int, end: Int, pieces: Int, piece_km: F64, rate_ceiling: F64 }
 
 fn Stretch.length_km(self) -> F64 { F64(@end - @first) * @piece_km }
+
+// The extra tenth of a percent covers rounding.
+fn Stretch.most_db(self, law: PowerLaw) -> F64 {
+  law.db_per_km(@rate_ceiling) * @length_km() * 1.001
+}
 
 // Returns none if the cell doesn't touch the link.
 fn wet_stretch(link: Link, cell: Cell, center: Point) -> Stretch? {
@@ -67,8 +88,18 @@ data Loss { db: F64, hot_spot: Point }
 
 // Adds up the loss along the link, taking the rain in the middle of each piece for all of it.
 fn measure_loss(link: Link, radio: Radio, cell: Cell, center: Point, wet: Stretch) -> Loss {
+  spec exposure = Exposure { link, law: radio.law, cell, center }
+  proved require wet.pieces == exposure.pieces()
+  proved require 0 <= wet.first <= wet.pieces and 0 <= wet.end <= wet.pieces
+  proved require identical(wet.piece_km, link.length_km() / F64(wet.pieces))
+  claim if is_dry_outside(exposure, wet) { identical(result.db, exposure.db()) }
+
+  proof margin.dry_pieces_add_nothing(exposure, 0, wet.first)
+  proof margin.dry_pieces_add_nothing(exposure, max(wet.first, wet.end), wet.pieces)
   var loss = Loss { db: 0.0, hot_spot: link.from }, hardest = 0.0
   for piece in wet.first..wet.end {
+    invariant if is_dry_outside(exposure, wet) { identical(loss.db, exposure.db_before(piece)) }
+
     at = link.from.mix(link.to, (F64(piece) + 0.5) / F64(wet.pieces))
     rate = cell.rate_at(at - center)
     loss.db += radio.law.db_per_km(rate) * wet.piece_km

@@ -61,30 +61,42 @@ fn any_offset(edit rng: random.Rng, km: F64) -> Point {
   Point { x: angle.sin(), y: angle.cos() }.scale(km)
 }
 
-test "the same goes for any place, size, rain, radio and second that a study allows" (seed: Int) {
-  var rng = random.new(seed), wet = 0
-  for _ in 0..60 {
-    radius_km = any_size(edit rng, 0.01, 1000.0)
-    km_per_second = any_offset(edit rng, any_size(edit rng, 0.1, 1000.0) / 3600.0)
-    second = any_size(edit rng, 1.0, 60_000.0 / km_per_second.length()).to_int_clamped(0, 1 << 32)
-    center = any_offset(edit rng, any_size(edit rng, 1.0, 28_000.0))
-    cell = Cell {
-      start: center - km_per_second.scale(F64(second)),
-      km_per_second,
-      seconds: second + 1,
-      radius_km,
-      core_mm_per_h: any_size(edit rng, 0.01, 10_000.0),
-      roughness: [0.0, rng.float(), 1.0][rng.below(3)],
-      texture: perlin.Noise { grid_spacing: radius_km / 2.0, seed: rng.next(), octaves: 2 },
-    }
+data Scene { link: Link, law: PowerLaw, cell: Cell, second: Int }
 
-    // The link passes through a spot that's under the cell, or just outside it.
-    spot = center + any_offset(edit rng, 1.1 * radius_km * rng.float())
-    course = any_offset(edit rng, min(radius_km * any_size(edit rng, 0.001, 300.0), 56_000.0))
-    from = spot - course.scale(rng.float())
-    link = Link { name: "", from, to: from + course, medium: :fiber }
-    law = attenuation.power_law(any_size(edit rng, 1.0, 1000.0), Polarization.all[rng.below(2)])
-    wet += Int(check_both_margins(link, law, cell, second))
+// Ranges over the places, sizes, rain, radios and seconds that a study allows.
+fn any_scene(seed: Int, number: Int) -> Scene {
+  // The proof about `is_faded` takes this for granted.
+  tested claim are_shortcuts_safe(result.link, result.cell, result.second)
+
+  var rng = random.stream(seed, number)
+  radius_km = any_size(edit rng, 0.01, 1000.0)
+  km_per_second = any_offset(edit rng, any_size(edit rng, 0.1, 1000.0) / 3600.0)
+  second = any_size(edit rng, 1.0, 60_000.0 / km_per_second.length()).to_int_clamped(0, 1 << 32)
+  center = any_offset(edit rng, any_size(edit rng, 1.0, 28_000.0))
+  cell = Cell {
+    start: center - km_per_second.scale(F64(second)),
+    km_per_second,
+    seconds: second + 1,
+    radius_km,
+    core_mm_per_h: any_size(edit rng, 0.01, 10_000.0),
+    roughness: [0.0, rng.float(), 1.0][rng.below(3)],
+    texture: perlin.Noise { grid_spacing: radius_km / 2.0, seed: rng.next(), octaves: 2 },
+  }
+
+  // The link passes through a spot that's under the cell, or just outside it.
+  spot = center + any_offset(edit rng, 1.1 * radius_km * rng.float())
+  course = any_offset(edit rng, min(radius_km * any_size(edit rng, 0.001, 300.0), 56_000.0))
+  from = spot - course.scale(rng.float())
+  law = attenuation.power_law(any_size(edit rng, 1.0, 1000.0), Polarization.all[rng.below(2)])
+  link = Link { name: "", from, to: from + course, medium: :radio(Radio { law, margin_db: 0.0 }) }
+  Scene { link, law, cell, second }
+}
+
+test "the same goes for any scene that a study allows" (seed: Int) {
+  var wet = 0
+  for number in 0..60 {
+    scene = any_scene(seed, number)
+    wet += Int(check_both_margins(scene.link, scene.law, scene.cell, scene.second))
   }
 
   expect wet >= 30

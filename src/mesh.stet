@@ -12,7 +12,8 @@ pub type LinkId = Size
 
 pub data Link { name: Text, from: Point, to: Point, medium: Medium }
 pub type Medium = radio(Radio) | fiber
-pub data Radio { law: PowerLaw, margin_db: F64 }
+pub data Radio { law: PowerLaw, margin_db: Margin }
+pub type Margin = F64 where it >= 0.0, "can't be negative"
 
 pub data Pair { name: Text, primary: List<LinkId>, backup: List<LinkId> }
 

@@ -53,7 +53,7 @@ pub data Cell {
   core_mm_per_h: F64,
   roughness: F64,
   texture: perlin.Noise,
-}
+} where texture.grid_spacing > 0.0
 
 // Returns the cell for one trial. It starts as its edge touches the city and ends as its edge
 // leaves. Each trial has its own stream of random numbers, so it doesn't matter who draws it, or

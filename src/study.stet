@@ -2,7 +2,7 @@
 import json { Json }
 import ./area { Grid, SideKm }
 import ./attenuation { Gigahertz, Polarization }
-import ./mesh { Link, LinkId, Mesh, Pair, Point, Radio, Site }
+import ./mesh { Link, LinkId, Margin, Mesh, Pair, Point, Radio, Site }
 import ./storm { City, Storms }
 
 pub data Study { mesh: Mesh, city: City, storms: Storms, grid: Grid }
@@ -12,7 +12,6 @@ pub data Invalid { message: Text }
 
 type Name = Text where not it.is_blank(), "can't be blank"
 type Coordinate = F64 where -20_000.0 <= it <= 20_000.0, "must be -20000 to 20000"
-type Margin = F64 where it >= 0.0, "can't be negative"
 type LinkNames = List<Text> where not it.is_empty(), "must name at least one link"
 type SiteEntries = List<SiteEntry> where not it.is_empty(), "must have at least one site"
 
