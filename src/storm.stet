@@ -59,6 +59,9 @@ pub data Cell {
 // leaves. Each trial has its own stream of random numbers, so it doesn't matter who draws it, or
 // when.
 pub fn Storms.draw_cell(self, city: City, seed: Int, trial: Int) -> Cell {
+  // The cell comes from the stream that the whole seed and the whole trial number choose.
+  claim is_drawn_from(self, random.stream(seed, trial), result)
+
   var rng = random.stream(seed, trial)
   radius_km = @radius_km.draw(edit rng)
   core_mm_per_h = @core_mm_per_h.draw(edit rng)
@@ -81,6 +84,22 @@ pub fn Storms.draw_cell(self, city: City, seed: Int, trial: Int) -> Cell {
     roughness: @roughness,
     texture: perlin.Noise { grid_spacing: radius_km / 2.0, seed: rng.next(), octaves: 2 },
   }
+}
+
+// Where the cell starts and how long it lasts are left to tests.
+spec fn is_drawn_from(storms: Storms, stream: random.Rng, cell: Cell) -> Bool {
+  var rng = stream
+  radius_km = storms.radius_km.draw(edit rng)
+  core_mm_per_h = storms.core_mm_per_h.draw(edit rng)
+  km_per_h = storms.speed_km_per_h.draw(edit rng)
+  degrees = storms.heading_degrees.draw(edit rng)
+  _track = rng.float()
+  texture_seed = rng.next()
+  forward = Point { x: degrees.to_radians().sin(), y: degrees.to_radians().cos() }
+  identical((cell.radius_km, cell.core_mm_per_h), (radius_km, core_mm_per_h))
+    and identical(cell.km_per_second, forward.scale(km_per_h / 3600.0))
+    and identical(cell.roughness, storms.roughness)
+    and cell.texture.seed == texture_seed
 }
 
 pub fn Cell.center_at(self, second: Int) -> Point { @start + @km_per_second.scale(F64(second)) }

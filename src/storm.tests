@@ -53,6 +53,39 @@ test "the seed and the trial's number choose the cell" {
   expect showers.draw_cell(town, 1, 2) != showers.draw_cell(town, 2, 1)
 }
 
+test "every bit of the seed and of the trial's number counts" (seed: Int, trial: u32) {
+  cell = showers.draw_cell(town, seed, trial)
+  for bit in 0..64 {
+    expect showers.draw_cell(town, seed ^ (1 <<% bit), trial) != cell
+  }
+
+  for bit in 0..32 {
+    expect showers.draw_cell(town, seed, Int(trial) ^ (1 << bit)) != cell
+  }
+}
+
+test "no storm comes twice, in a long run or in the next seed's" {
+  var starts = Set<u64>()
+  for seed in -1..=2 {
+    for trial in 0..5000 {
+      expect starts.add(showers.draw_cell(town, seed, trial).start.x.bits())
+    }
+  }
+}
+
+test "each parameter is drawn evenly, whatever the others are" {
+  // Each of the four falls in the lower or the upper half of its spread.
+  var kinds = Map<(Bool, Bool, Bool, Bool), Int>()
+  for trial in 0..3200 {
+    cell = showers.draw_cell(town, 1, trial)
+    is_slow = cell.km_per_second.length() * 3600.0 < 45.0
+    goes_east = cell.km_per_second.x > 0.0
+    kinds.increment((cell.radius_km < 2.0, cell.core_mm_per_h < 80.0, is_slow, goes_east))
+  }
+
+  expect kinds.size == 16 and kinds.all((_, count) => 150 < count < 250)
+}
+
 test "the slowest cell can cross the largest city" (trial: Size) {
   storms = Storms { ..showers, radius_km: exactly(1000.0), speed_km_per_h: exactly(0.1) }
   expect storms.draw_cell(City { ..town, radius_km: 28_285.0 }, 1, trial).seconds > 0
