@@ -37,10 +37,29 @@ pub fn find_cause(pair: Pair, faded: Faded, grid: Grid) -> Cause? {
       and faded.has(cause.backup_link)
   }
 
+  // The square is midway between their hot spots, and no other two are nearer each other.
+  claim if result is some(cause)
+      and faded.has(cause.primary_link)
+      and faded.has(cause.backup_link) {
+    cause.square == grid.square_of(faded[cause.primary_link].mix(faded[cause.backup_link], 0.5))
+  }
+
+  claim every link in pair.primary { is_no_farther(result, link, pair.backup, faded) }
+
   var nearest: Cause? = none, nearest_km = 0.0
-  for primary_link in pair.primary {
+  for at, primary_link in pair.primary {
+    invariant if nearest is some(cause) { identical(nearest_km, gap_km(cause, faded)) }
+    invariant every link in pair.primary[..at] { is_no_farther(nearest, link, pair.backup, faded) }
+
     primary_spot = faded.get(primary_link) else continue
-    for backup_link in pair.backup {
+    for done, backup_link in pair.backup {
+      invariant if nearest is some(cause) { identical(nearest_km, gap_km(cause, faded)) }
+      invariant every link in pair.primary[..at] {
+        is_no_farther(nearest, link, pair.backup, faded)
+      }
+
+      invariant is_no_farther(nearest, primary_link, pair.backup[..done], faded)
+
       backup_spot = faded.get(backup_link) else continue
       km = mesh.distance(primary_spot, backup_spot)
       if nearest is none or km < nearest_km {
@@ -51,4 +70,19 @@ pub fn find_cause(pair: Pair, faded: Faded, grid: Grid) -> Cause? {
   }
 
   nearest
+}
+
+// Whether the cause's hot spots are as near each other as this link's is to any of the others'.
+spec fn is_no_farther(found: Cause?, link: LinkId, others: [LinkId], faded: Faded) -> Bool {
+  every other in others {
+    if faded.has(link) and faded.has(other) {
+      found is some(cause) and not (mesh.distance(faded[link], faded[other]) < gap_km(cause, faded))
+    }
+  }
+}
+
+spec fn gap_km(cause: Cause, faded: Faded) -> F64 {
+  one = faded.get(cause.primary_link) else return F64.infinity()
+  other = faded.get(cause.backup_link) else return F64.infinity()
+  mesh.distance(one, other)
 }

@@ -20,6 +20,7 @@ pub type PairTally {
 
   // Every joint outage second is charged to exactly one area.
   claim @causes.values().sum() == @joint_seconds
+  claim every _, seconds in @causes { seconds > 0 }
 
   // A cell is only blamed if it caused a joint second, and no joint second is without a cell.
   claim 0 <= @joint_cells and @joint_cells + Int(@is_hit) <= @joint_seconds
@@ -27,6 +28,7 @@ pub type PairTally {
 
 fn PairTally.record(edit self, spell: Spell, grid: Grid) {
   claim has_counted(old self, self, spell)
+  claim has_blamed(old self, self, spell, grid)
 
   if is_down(@pair.primary, spell.faded) { @primary_seconds += spell.seconds() }
   if is_down(@pair.backup, spell.faded) { @backup_seconds += spell.seconds() }
@@ -47,6 +49,19 @@ spec fn has_counted(before: PairTally, after: PairTally, spell: Spell) -> Bool {
     and after.primary_seconds == before.primary_seconds + (if primary { seconds } else { 0 })
     and after.backup_seconds == before.backup_seconds + (if backup { seconds } else { 0 })
     and after.joint_seconds == before.joint_seconds + (if primary and backup { seconds } else { 0 })
+}
+
+// The seconds go to the spell's cause and no other. A joint outage marks the trial's cell, which
+// isn't counted until the trial ends.
+spec fn has_blamed(before: PairTally, after: PairTally, spell: Spell, grid: Grid) -> Bool {
+  found = area.find_cause(before.pair, spell.faded, grid)
+  after.is_hit == (before.is_hit or after.joint_seconds > before.joint_seconds)
+    and after.joint_cells == before.joint_cells
+    and every cause: Cause {
+      (after.causes.get(cause) else 0)
+        == (before.causes.get(cause) else 0)
+          + (if found == cause { spell.end - spell.start } else { 0 })
+    }
 }
 
 fn PairTally.end_trial(edit self) {
@@ -72,6 +87,8 @@ pub type Tally {
 
 pub fn Tally.new(network: Mesh, grid: Grid) -> Tally {
   claim result.trials == 0 and result.seconds == 0
+  claim identical(result.grid, grid)
+  claim result.link_seconds.size == network.links.size
   claim result.pairs.map(counts => counts.pair) == network.pairs
   claim every counts in result.pairs { counts.primary_seconds == 0 and counts.backup_seconds == 0 }
 
@@ -92,6 +109,8 @@ pub fn Tally.record(edit self, spell: Spell) {
   }
 
   claim every at, before in old @pairs { has_counted(before, @pairs[at], spell) }
+  claim every at, before in old @pairs { has_blamed(before, @pairs[at], spell, @grid) }
+  claim @trials == old @trials and identical(@grid, old @grid)
 
   @seconds += spell.seconds()
   for link, edit down in @link_seconds {
@@ -102,14 +121,15 @@ pub fn Tally.record(edit self, spell: Spell) {
 }
 
 pub fn Tally.end_trial(edit self) {
-  // Ending a trial counts it, and changes no count of seconds.
-  claim @trials == old @trials + 1
+  // Ending a trial counts it, and its cell for each pair that it hit. It changes no count of
+  // seconds.
+  claim @trials == old @trials + 1 and identical(@grid, old @grid)
   claim @seconds == old @seconds and @link_seconds == old @link_seconds
   claim @pairs.size == (old @pairs).size
   claim every at, before in old @pairs {
     identical(@pairs[at], PairTally {
       ..before,
-      joint_cells: @pairs[at].joint_cells,
+      joint_cells: before.joint_cells + Int(before.is_hit),
       is_hit: false,
     })
   }
