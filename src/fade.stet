@@ -13,6 +13,7 @@ pub type Faded = Map<LinkId, Point>
 
 pub fn faded_links(links: [Link], cell: Cell, second: Int) -> Faded {
   claim every id, link in links { result.has(id) == is_faded(link, cell, second) }
+  claim every id, _ in result { id < links.size }
 
   var faded = Faded()
   for id, link in links {

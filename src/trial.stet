@@ -1,6 +1,7 @@
 // Drives one cell across the city, second by second.
+import ./count
 import ./fade { Faded }
-import ./mesh { Link }
+import ./mesh { Link, LinkId }
 import ./storm { Cell }
 
 // A run of seconds in which the same links are faded, at the same hot spots. It includes `start`
@@ -23,6 +24,19 @@ pub fn drive(links: [Link], cell: Cell) -> List<Spell> {
     }
   }
 
+  claim every spell in result {
+    every id, _ in spell.faded { id < links.size }
+  }
+
+  // So the spells add up to a second-by-second count, for any link, route or pair.
+  claim every one: List<LinkId> {
+    every other: List<LinkId> {
+      count.by_spell(result, one, other) == count.by_second(links, cell, one, other, cell.seconds)
+    }
+  } by {
+    count.both_ways_agree(result, links, cell, one, other, cell.seconds)
+  }
+
   var spells = List<Spell>()
   for second in 0..cell.seconds {
     faded = fade.faded_links(links, cell, second)
@@ -37,7 +51,7 @@ pub fn drive(links: [Link], cell: Cell) -> List<Spell> {
 }
 
 // The spells run from 0 to `seconds`, with no gap or overlap.
-spec fn covers(spells: [Spell], seconds: Int) -> Bool {
+pub spec fn covers(spells: [Spell], seconds: Int) -> Bool {
   if spells.size == 0 { return seconds == 0 }
   spells[0].start == 0
     and spells[spells.size - 1].end == seconds
