@@ -1,5 +1,6 @@
 // Counts the outage seconds of each link, route and pair.
 import ./area { Cause, Grid }
+import ./count
 import ./fade { Faded }
 import ./mesh { LinkId, Mesh, Pair }
 import ./trial { Spell }
@@ -85,6 +86,17 @@ pub type Tally {
     pair.primary_seconds + pair.backup_seconds - pair.joint_seconds <= @seconds
   }
 
+// Whether its counts of seconds are those of these spells.
+pub spec fn Tally.is_sum_of(self, spells: [Spell]) -> Bool {
+  @seconds == spells.sum(spell => spell.end - spell.start)
+    and (every link, down in @link_seconds { down == count.by_spell(spells, [link], [link]) })
+    and every counts in @pairs {
+      counts.primary_seconds == count.by_spell(spells, counts.pair.primary, counts.pair.primary)
+        and counts.backup_seconds == count.by_spell(spells, counts.pair.backup, counts.pair.backup)
+        and counts.joint_seconds == count.by_spell(spells, counts.pair.primary, counts.pair.backup)
+    }
+}
+
 pub fn Tally.new(network: Mesh, grid: Grid) -> Tally {
   claim result.trials == 0 and result.seconds == 0
   claim identical(result.grid, grid)
@@ -136,4 +148,10 @@ pub fn Tally.end_trial(edit self) {
 
   @trials += 1
   for edit pair in @pairs { pair.end_trial() }
+}
+
+// It doesn't matter to any count of seconds which worker's spells were recorded first.
+pub proof fn order_is_ignored(tally: Tally, spells: [Spell], shuffled: [Spell]) {
+  require is_permutation(spells, shuffled)
+  claim if tally.is_sum_of(spells) { tally.is_sum_of(shuffled) }
 }

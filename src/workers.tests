@@ -52,7 +52,6 @@ test "the workers agree with a plain count" (seed: Int, cells: Few, workers: Few
   expect counts_of(run_trials(plan, seed, cells, workers)) == count_plainly(plan, seed, cells)
 }
 
-// Returns the sample town under other storms.
 fn town_with_speeds(min: F64, max: F64) -> Study {
   study.parse(samples.town.replace(`"min": 400, "max": 600`, "\"min\": {min}, \"max\": {max}"))
 }
@@ -62,6 +61,17 @@ test "slow cells, which take hours to cross, agree with a plain count" {
   counts = counts_of(run_trials(plan, 1, 2, 2))
   expect counts == count_plainly(plan, 1, 2)
   expect counts.pairs[1].joint > 3600
+}
+
+test "a long run agrees with a plain count" {
+  set_time_limit(120s)
+  plan = town_with_speeds(1000.0, 1000.0)
+  expect counts_of(run_trials(plan, -1, 5000, 4)) == count_plainly(plan, -1, 5000)
+}
+
+test "the most workers can share a single cell" {
+  plan = study.parse(samples.town)
+  expect counts_of(run_trials(plan, 1, 1, 256)) == count_plainly(plan, 1, 1)
 }
 
 fn are_joint_tallies_in_bounds() -> Bool {
