@@ -94,3 +94,8 @@ test "however the workers take turns, joint tallies stay in bounds and the resul
     expect Ledger.totals() == alone
   }
 }
+
+test "run_trials gives one worker's result, in any order that several take" {
+  plan = study.parse(samples.town)
+  expect simulate(only: [], () => run_trials(plan, 2, 5, 4)) == run_trials(plan, 2, 5, 1)
+}
