@@ -40,6 +40,39 @@ pub data LinkFinding { name: Text, outage_seconds: Int }
 pub Findings is Json
 
 pub fn summarize(plan: Study, seed: Int, totals: Tally) -> Findings {
+  require totals.link_seconds.size == plan.mesh.links.size
+
+  claim result.seed == seed and identical(result.area_km, plan.grid.side_km)
+  claim result.cells == totals.trials and result.trial_seconds == totals.seconds
+
+  // Each link is listed once, with its own seconds under its own name, and the worst is first.
+  spec own = range_list(0, plan.mesh.links.size).map(id => LinkFinding {
+    name: plan.mesh.links[id].name,
+    outage_seconds: totals.link_seconds[id],
+  })
+
+  claim is_permutation(result.links, own)
+  claim every at in 1..result.links.size {
+    result.links[at - 1].outage_seconds >= result.links[at].outage_seconds
+  }
+
+  // The same goes for each pair.
+  claim result.pairs.size == totals.pairs.size
+  claim every counts in totals.pairs {
+    any pair in result.pairs { pair.reports(counts) }
+  }
+
+  claim every pair in result.pairs {
+    any counts in totals.pairs { pair.reports(counts) }
+  }
+
+  claim is_ranked(result.pairs)
+
+  // No report shows more joint seconds than either route had.
+  claim every pair in result.pairs {
+    0 <= pair.joint_seconds <= min(pair.primary_seconds, pair.backup_seconds)
+  }
+
   links = List.filled_by(plan.mesh.links.size, id => LinkFinding {
     name: plan.mesh.link_name(id),
     outage_seconds: totals.link_seconds[id],
@@ -55,18 +88,33 @@ pub fn summarize(plan: Study, seed: Int, totals: Tally) -> Findings {
   }
 }
 
+spec fn PairFinding.reports(self, counts: PairTally) -> Bool {
+  @name == counts.pair.name
+    and @joint_seconds == counts.joint_seconds
+    and @joint_cells == counts.joint_cells
+    and @primary_seconds == counts.primary_seconds
+    and @backup_seconds == counts.backup_seconds
+}
+
+// More joint seconds come first, and then more cells.
+spec fn is_ranked(pairs: [PairFinding]) -> Bool {
+  every at in 1..pairs.size {
+    pairs[at - 1].joint_seconds > pairs[at].joint_seconds
+      or (pairs[at - 1].joint_seconds == pairs[at].joint_seconds
+        and pairs[at - 1].joint_cells >= pairs[at].joint_cells)
+  }
+}
+
 // Pairs that tie stay in the study's order.
 fn rank(pairs: [PairFinding]) -> List<PairFinding> {
   claim is_permutation(result, pairs)
-  claim every at in 1..result.size { result[at - 1].joint_seconds >= result[at].joint_seconds }
+  claim is_ranked(result)
 
   pairs.sorted_by(pair => (-pair.joint_seconds, -pair.joint_cells))
 }
 
 fn describe_pair(plan: Study, counts: PairTally) -> PairFinding {
-  claim result.joint_seconds == counts.joint_seconds
-  claim result.primary_seconds == counts.primary_seconds
-  claim result.backup_seconds == counts.backup_seconds
+  claim result.reports(counts)
 
   shared = Set.of(counts.pair.primary).intersection(Set.of(counts.pair.backup))
   PairFinding {
