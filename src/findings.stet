@@ -2,8 +2,8 @@
 // to blame. A tally's causes are in whatever order the workers found them, so every sort here
 // breaks all ties.
 import json { Json }
-import ./area { Cause, Square }
-import ./mesh
+import ./area { Cause, Grid, Square }
+import ./mesh { Point }
 import ./study { Study }
 import ./tally { PairTally, Tally }
 
@@ -59,11 +59,11 @@ pub fn summarize(plan: Study, seed: Int, totals: Tally) -> Findings {
   // The same goes for each pair.
   claim result.pairs.size == totals.pairs.size
   claim every counts in totals.pairs {
-    any pair in result.pairs { pair.reports(counts) }
+    any pair in result.pairs { pair.reports(counts, plan.grid) }
   }
 
   claim every pair in result.pairs {
-    any counts in totals.pairs { pair.reports(counts) }
+    any counts in totals.pairs { pair.reports(counts, plan.grid) }
   }
 
   claim is_ranked(result.pairs)
@@ -71,6 +71,11 @@ pub fn summarize(plan: Study, seed: Int, totals: Tally) -> Findings {
   // No report shows more joint seconds than either route had.
   claim every pair in result.pairs {
     0 <= pair.joint_seconds <= min(pair.primary_seconds, pair.backup_seconds)
+  }
+
+  // A pair's areas add up to its joint seconds.
+  claim every pair in result.pairs {
+    pair.areas.sum(found => found.joint_seconds) == pair.joint_seconds and are_in_order(pair.areas)
   }
 
   links = List.filled_by(plan.mesh.links.size, id => LinkFinding {
@@ -88,12 +93,13 @@ pub fn summarize(plan: Study, seed: Int, totals: Tally) -> Findings {
   }
 }
 
-spec fn PairFinding.reports(self, counts: PairTally) -> Bool {
+spec fn PairFinding.reports(self, counts: PairTally, grid: Grid) -> Bool {
   @name == counts.pair.name
     and @joint_seconds == counts.joint_seconds
     and @joint_cells == counts.joint_cells
     and @primary_seconds == counts.primary_seconds
     and @backup_seconds == counts.backup_seconds
+    and every found in @areas { found.is_from(counts.causes, grid) }
 }
 
 // More joint seconds come first, and then more cells.
@@ -114,7 +120,9 @@ fn rank(pairs: [PairFinding]) -> List<PairFinding> {
 }
 
 fn describe_pair(plan: Study, counts: PairTally) -> PairFinding {
-  claim result.reports(counts)
+  claim result.reports(counts, plan.grid)
+  claim result.areas.sum(found => found.joint_seconds) == counts.joint_seconds
+  claim are_in_order(result.areas)
 
   shared = Set.of(counts.pair.primary).intersection(Set.of(counts.pair.backup))
   PairFinding {
@@ -128,24 +136,79 @@ fn describe_pair(plan: Study, counts: PairTally) -> PairFinding {
   }
 }
 
-fn describe_areas(plan: Study, causes: Map<Cause, Int>) -> List<AreaFinding> {
-  worst_first = causes.entry_list()
-    .sorted_by(entry => (-entry.value, entry.key.primary_link, entry.key.backup_link))
+// The seconds that each cause was charged.
+type Charge = MapEntry<Cause, Int>
 
-  var by_square = Map<Square, List<CauseFinding>>()
-  for entry in worst_first {
-    by_square.get_or_insert(entry.key.square, []).push(CauseFinding {
-      primary_link: plan.mesh.link_name(entry.key.primary_link),
-      backup_link: plan.mesh.link_name(entry.key.backup_link),
-      joint_seconds: entry.value,
-    })
+fn describe_areas(plan: Study, causes: Map<Cause, Int>) -> List<AreaFinding> {
+  claim result.sum(found => found.joint_seconds) == causes.values().sum()
+  claim are_in_order(result)
+  claim every found in result { found.is_from(causes, plan.grid) }
+
+  worst_first = causes.entry_list()
+    .sorted_by(charge => (-charge.value, charge.key.primary_link, charge.key.backup_link))
+
+  by_square = worst_first.group_by(charge => charge.key.square)
+  proof sum_by_groups(worst_first, charge => charge.key.square, by_square, charge => charge.value)
+  groups = by_square.entry_list()
+  var areas = List<AreaFinding>()
+  for at, group in groups {
+    invariant areas.sum(found => found.joint_seconds)
+      == groups[..at].sum(done => done.value.sum(charge => charge.value))
+    invariant every found in areas { not found.x_km.is_nan() and not found.y_km.is_nan() }
+    invariant every found in areas { found.is_from(causes, plan.grid) }
+
+    prove identical(group.value, worst_first.filter(charge => charge.key.square == group.key))
+    proof permutation_filter(
+      worst_first,
+      causes.entry_list(),
+      charge => charge.key.square == group.key,
+    )
+    prove group.value.size > 0
+      and group.value[0].key.square == group.key
+      and causes.keys().has(group.value[0].key)
+    areas.push(describe_area(plan, group.key, group.value))
+    prove areas[areas.size - 1].is_from(causes, plan.grid)
   }
 
-  areas = by_square.map((square, found) => describe_area(plan, square, found))
+  rank_areas(areas)
+}
+
+fn rank_areas(areas: [AreaFinding]) -> List<AreaFinding> {
+  proved require every found in areas { not found.x_km.is_nan() and not found.y_km.is_nan() }
+  claim is_permutation(result, areas)
+  claim are_in_order(result)
+
   areas.sorted_by(found => (-found.joint_seconds, found.x_km, found.y_km))
 }
 
-fn describe_area(plan: Study, square: Square, causes: [CauseFinding]) -> AreaFinding {
+// The area is at the center of some cause's square, and has all the seconds charged to that square.
+spec fn AreaFinding.is_from(self, causes: Map<Cause, Int>, grid: Grid) -> Bool {
+  any cause in causes.keys() {
+    charges = causes.entry_list().filter(charge => charge.key.square == cause.square)
+    identical(Point { x: @x_km, y: @y_km }, grid.center_of(cause.square))
+      and @joint_seconds == charges.sum(charge => charge.value)
+  }
+}
+
+// The worst is first. Areas that tie go from west to east, and then from south to north.
+spec fn are_in_order(areas: [AreaFinding]) -> Bool {
+  every at in 1..areas.size {
+    (one, next) = (areas[at - 1], areas[at])
+    if one.joint_seconds != next.joint_seconds {
+      one.joint_seconds > next.joint_seconds
+    } else if one.x_km != next.x_km {
+      one.x_km < next.x_km
+    } else {
+      one.y_km <= next.y_km
+    }
+  }
+}
+
+fn describe_area(plan: Study, square: Square, charges: [Charge]) -> AreaFinding {
+  claim identical(Point { x: result.x_km, y: result.y_km }, plan.grid.center_of(square))
+  claim not result.x_km.is_nan() and not result.y_km.is_nan()
+  claim result.joint_seconds == charges.sum(charge => charge.value)
+
   center = plan.grid.center_of(square)
   nearest =
     plan.mesh.sites.min_by(site => mesh.distance(site.at, center)) else panic("a study has a site")
@@ -154,7 +217,11 @@ fn describe_area(plan: Study, square: Square, causes: [CauseFinding]) -> AreaFin
     x_km: center.x,
     y_km: center.y,
     nearest_site: nearest.name,
-    joint_seconds: causes.sum(cause => cause.joint_seconds),
-    causes,
+    joint_seconds: charges.sum(charge => charge.value),
+    causes: charges.map(charge => CauseFinding {
+      primary_link: plan.mesh.link_name(charge.key.primary_link),
+      backup_link: plan.mesh.link_name(charge.key.backup_link),
+      joint_seconds: charge.value,
+    }),
   }
 }

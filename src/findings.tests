@@ -67,3 +67,10 @@ test "ties come out the same in whatever order they were found" {
 
   expect findings_of(outages) == findings_of(outages.reversed())
 }
+
+test "areas that tie go from west to east, and then from south to north" {
+  spots = [(0.5, -0.5), (-0.5, 0.5), (0.0, 0.0), (0.5, -1.0), (-0.5, -0.5)]
+  found = findings_of(spots.map(((x, y)) => Outage { seconds: 1, links: (wn, se), x, y }))
+  expect found.pairs[0].areas.map(square => (square.x_km, square.y_km))
+    == [(-0.5, -0.5), (-0.5, 0.5), (0.0, 0.0), (0.5, -1.0), (0.5, -0.5)]
+}
