@@ -34,6 +34,22 @@ fn read_study(file: cli.FileOrDash) -> study.Study {
 }
 
 fn run(options: Options) {
+  // The trials are those that were asked for, and the findings are of those trials.
+  claim before workers.run_trials(plan, seed, cells, count) {
+    last read_study returned given
+      and identical(plan, given)
+      and seed == options.seed
+      and cells == options.cells
+      and (options.workers is none or options.workers == count)
+  }
+
+  claim before findings.summarize(plan, seed, totals) {
+    last workers.run_trials(given, _, _, _) returned counted
+      and identical(plan, given)
+      and identical(totals, counted)
+      and seed == options.seed
+  }
+
   plan = read_study(options.study)
   totals = workers.run_trials(plan, options.seed, options.cells, options.workers else cores.count())
   found = findings.summarize(plan, options.seed, totals)

@@ -2,7 +2,7 @@
 import json { Json }
 import ./area { Grid, SideKm }
 import ./attenuation { Gigahertz, Polarization }
-import ./mesh { Link, LinkId, Margin, Mesh, Pair, Point, Radio, Site }
+import ./mesh { Link, LinkId, Margin, Medium, Mesh, Pair, Point, Radio, Site }
 import ./storm { City, Storms }
 
 pub data Study { mesh: Mesh, city: City, storms: Storms, grid: Grid }
@@ -54,6 +54,20 @@ pub fn parse(source: [u8]) -> Study {
 }
 
 fn build_mesh(file: StudyFile) -> Mesh {
+  // The mesh has the file's links and pairs, and no name is taken for another.
+  claim if succeeds {
+    result.links.size == file.links.size
+      and every at, entry in file.links { entry.describes(result.links[at], file.sites) }
+  }
+
+  claim if succeeds {
+    result.pairs.size == file.pairs.size and every at, entry in file.pairs {
+      result.pairs[at].name == entry.name
+        and are_named(result.pairs[at].primary, entry.primary, file.links)
+        and are_named(result.pairs[at].backup, entry.backup, file.links)
+    }
+  }
+
   site_ids = index_names("sites", file.sites.map(site => site.name))
   link_ids = index_names("links", file.links.map(link => link.name))
   _ = index_names("pairs", file.pairs.map(pair => pair.name))
@@ -74,10 +88,40 @@ fn build_mesh(file: StudyFile) -> Mesh {
   Mesh { sites, links, pairs }
 }
 
+spec fn LinkEntry.describes(self, link: Link, sites: [SiteEntry]) -> Bool {
+  link.name == @name
+    and (any site in sites {
+      site.name == @from and identical(link.from, Point { x: site.x_km, y: site.y_km })
+    })
+    and (any site in sites {
+      site.name == @to and identical(link.to, Point { x: site.x_km, y: site.y_km })
+    })
+    and @has_medium(link.medium)
+}
+
+spec fn LinkEntry.has_medium(self, medium: Medium) -> Bool {
+  :radio(radio) = medium else return @kind is :fiber
+  @kind is :radio
+    and @margin_db == radio.margin_db
+    and @ghz is some(ghz)
+    and identical(radio.law, attenuation.power_law(ghz, @polarization else :horizontal))
+}
+
+spec fn are_named(route: [LinkId], names: [Text], links: [LinkEntry]) -> Bool {
+  route.size == names.size
+    and every at, id in route { id < links.size and links[id].name == names[at] }
+}
+
 // Returns each name's position in the list.
 fn index_names(what: Str, names: [Text]) -> Map<Text, Size> {
+  claim succeeds == every at, name in names { not names[..at].has(name) }
+  claim if succeeds {
+    every name, at in result { names.get(at) == name }
+  }
+
   var positions = Map<Text, Size>()
   for position, name in names {
+    prove positions.has(name) == names[..position].has(name)
     if positions.has(name) { fail Invalid { message: "two {what} are named \"{name}\"" } }
     positions[name] = position
   }
@@ -86,6 +130,17 @@ fn index_names(what: Str, names: [Text]) -> Map<Text, Size> {
 }
 
 fn build_link(entry: LinkEntry, sites: [Site], site_ids: Map<Text, Size>) -> Link {
+  claim if succeeds {
+    result.name == entry.name
+      and entry.has_medium(result.medium)
+      and site_ids.get(entry.from) is some(from)
+      and from < sites.size
+      and identical(result.from, sites[from].at)
+      and site_ids.get(entry.to) is some(to)
+      and to < sites.size
+      and identical(result.to, sites[to].at)
+  }
+
   from = site_ids.get(entry.from) else fail entry.invalid("there's no site \"{entry.from}\"")
   to = site_ids.get(entry.to) else fail entry.invalid("there's no site \"{entry.to}\"")
   var link = Link { name: entry.name, from: sites[from].at, to: sites[to].at, medium: :fiber }
@@ -118,6 +173,10 @@ fn build_route(
   links: [LinkEntry],
   link_ids: Map<Text, Size>,
 ) -> List<LinkId> {
+  claim if succeeds {
+    result.size == names.size and every at, id in result { link_ids.get(names[at]) == id }
+  }
+
   var route = List<LinkId>()
   var ends = List<Str>()  // Where the route may have got to, as its first link can run either way.
   for name in names {
