@@ -1,6 +1,8 @@
 // These tests run the real main on a simulated machine.
 import json
+import random
 import server/scenarios { CommandResult, run_command, start_command, write_file }
+import ./model
 import ./samples
 
 fn with_tool(scene: fn()) {
@@ -37,6 +39,19 @@ test "the JSON has the report's figures, and every area" with scenarios {
     for pair in found.pairs {
       expect pair.areas.sum(square => square.joint_seconds) == pair.joint_seconds
     }
+  })
+}
+
+type Few = Int where 1 <= it <= 5
+
+test "the findings for any small study are the model's" (seed: Int, cells: Few, count: Few)
+    with scenarios {
+  var rng = random.new(seed)
+  source = model.any_study(edit rng)
+  with_tool(() => {
+    outcome = run_command("- --json --seed={seed} --cells {cells} --workers {count}", input: source)
+    expect json.decode<findings.Findings>(outcome.stdout)
+      == model.findings_of(study.parse(source), seed, cells)
   })
 }
 

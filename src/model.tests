@@ -1,0 +1,152 @@
+// Works out a whole run's findings from SPEC.md and NOTES.md, one second at a time, and makes up
+// studies to try that on. Of the real code, it only uses `draw_cell`.
+import random
+import ./findings { AreaFinding, CauseFinding, Findings, LinkFinding, PairFinding }
+import ./mesh { Pair, Point }
+import ./plain
+import ./study { Study }
+
+// One second of one trial, with the hot spot of each link that's past its margin.
+data Second { trial: Int, spots: List<Point?> }
+
+// One second of a joint outage.
+data Joint { trial: Int, column: Int, row: Int, primary: Int, backup: Int }
+
+pub fn findings_of(plan: Study, seed: Int, cells: Int) -> Findings {
+  var seconds = List<Second>()
+  for trial in 0..cells {
+    cell = plan.storms.draw_cell(plan.city, seed, trial)
+    for second in 0..cell.seconds {
+      spots = plan.mesh.links.map(link => plain.hot_spot(link, cell, second))
+      seconds.push(Second { trial, spots })
+    }
+  }
+
+  links = List.filled_by(plan.mesh.links.size, id => LinkFinding {
+    name: plan.mesh.links[id].name,
+    outage_seconds: seconds.count(second => second.spots[id] is not none),
+  })
+
+  // The sorts are stable, so each one's order breaks the ties of the next.
+  pairs = plan.mesh.pairs.map(pair => pair_finding(plan, pair, seconds))
+  Findings {
+    seed,
+    cells,
+    trial_seconds: seconds.size,
+    area_km: plan.grid.side_km,
+    pairs: pairs.sorted_by(pair => -pair.joint_cells).sorted_by(pair => -pair.joint_seconds),
+    links: links.sorted_by(link => -link.outage_seconds),
+  }
+}
+
+fn pair_finding(plan: Study, pair: Pair, seconds: [Second]) -> PairFinding {
+  joints = seconds.filter_map(second => joint_in(second, pair, plan.grid.side_km))
+  squares = Set.of(joints.map(joint => (joint.column, joint.row))).keys().sorted()
+  areas = squares.map(((column, row)) => {
+    area_finding(plan, joints.filter(joint => joint.column == column and joint.row == row))
+  })
+
+  var shared_links = List<Text>()
+  for id, link in plan.mesh.links {
+    if pair.primary.has(id) and pair.backup.has(id) { shared_links.push(link.name) }
+  }
+
+  PairFinding {
+    name: pair.name,
+    joint_seconds: joints.size,
+    joint_cells: Set.of(joints.map(joint => joint.trial)).size,
+    primary_seconds: seconds.count(second => pair.primary.any(id => second.spots[id] is not none)),
+    backup_seconds: seconds.count(second => pair.backup.any(id => second.spots[id] is not none)),
+    shared_links,
+    areas: areas.sorted_by(found => -found.joint_seconds),
+  }
+}
+
+fn joint_in(second: Second, pair: Pair, side_km: F64) -> Joint? {
+  var candidates = List<(F64, Joint)>()
+  for primary in pair.primary {
+    for backup in pair.backup {
+      one = second.spots[primary] else continue
+      other = second.spots[backup] else continue
+      middle = one.mix(other, 0.5)
+      (column, row) = (square_number(middle.x, side_km), square_number(middle.y, side_km))
+      joint = Joint { trial: second.trial, column, row, primary, backup }
+      candidates.push(((one - other).length(), joint))
+    }
+  }
+
+  (try candidates.sorted_by(candidate => candidate.0).first()).1
+}
+
+fn square_number(km: F64, side_km: F64) -> Int {
+  (km / side_km + 0.5).floor().to_int() else panic("a hot spot is finite")
+}
+
+// The joints are all in one square.
+fn area_finding(plan: Study, joints: [Joint]) -> AreaFinding {
+  center = Point { x: F64(joints[0].column), y: F64(joints[0].row) }.scale(plan.grid.side_km)
+  blamed = joints.map(joint => (joint.primary, joint.backup))
+  causes = Set.of(blamed).keys().sorted().map(links => CauseFinding {
+    primary_link: plan.mesh.links[links.0].name,
+    backup_link: plan.mesh.links[links.1].name,
+    joint_seconds: blamed.count(each => each == links),
+  })
+
+  AreaFinding {
+    x_km: center.x,
+    y_km: center.y,
+    nearest_site: plan.mesh.sites.sorted_by(site => (site.at - center).length())[0].name,
+    joint_seconds: joints.size,
+    causes: causes.sorted_by(cause => -cause.joint_seconds),
+  }
+}
+
+const site_count = 5
+
+// Returns a study in which every two sites are linked. Its routes wander, so they often share
+// links.
+pub fn any_study(edit rng: random.Rng) -> Text {
+  (x, y) = [(0.0, 0.0), (-19_000.0, 700.0)][rng.below(2)]
+  var sites = List<Text>(), links = List<Text>(), pairs = List<Text>()
+  for site in 0..site_count {
+    (x_km, y_km) = (x + 2.0 * rng.float() - 1.0, y + 2.0 * rng.float() - 1.0)
+    sites.push("\{\"name\": \"s{site}\", \"x_km\": {x_km}, \"y_km\": {y_km}}")
+    for other in 0..site {
+      ends = "\"name\": \"{link_name(site, other)}\", \"from\": \"s{site}\", \"to\": \"s{other}\""
+      radio = "\"radio\", \"ghz\": {rng.between(18, 90)}, \"margin_db\": {rng.below(8)}"
+      links.push("\{{ends}, \"kind\": {if rng.chance(0.8) { radio } else { "\"fiber\"" }}}")
+    }
+  }
+
+  for name in ["d", "a", "c", "b"] {
+    routes = "\"primary\": [{any_route(edit rng)}], \"backup\": [{any_route(edit rng)}]"
+    pairs.push("\{\"name\": \"{name}\", {routes}}")
+  }
+
+  rng.shuffle(edit sites)
+  rng.shuffle(edit links)
+  """
+    \{
+      "sites": [{sites.join(", ")}], "links": [{links.join(", ")}], "pairs": [{pairs.join(", ")}],
+      "area_km": {[0.01, 0.3, 1.0][rng.below(3)]},
+      "storms": \{
+        "radius_km": \{"min": 0.7, "max": 2},
+        "core_mm_per_h": \{"min": 40, "max": 200},
+        "speed_km_per_h": \{"min": 400, "max": 1000}
+      }
+    }
+    """
+}
+
+fn link_name(one: Int, other: Int) -> Text { "{min(one, other)}-{max(one, other)}" }
+
+fn any_route(edit rng: random.Rng) -> Text {
+  var site = rng.below(site_count), names = List<Text>()
+  for _ in 0..rng.between(1, 6) {
+    next = (site + rng.between(1, site_count - 1)) % site_count
+    names.push("\"{link_name(site, next)}\"")
+    site = next
+  }
+
+  names.join(", ")
+}
