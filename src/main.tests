@@ -42,6 +42,15 @@ test "the JSON has the report's figures, and every area" with scenarios {
   })
 }
 
+// Reading the JSON back into the type that wrote it wouldn't notice a field's name changing.
+test "the JSON keeps its field names" with scenarios {
+  with_tool(() => {
+    expect run_command("town.json --cells 1 --json") == CommandResult { stdout: town_findings }
+  })
+}
+
+const town_findings: Str = embed "../test/town-findings.json"
+
 type Few = Int where 1 <= it <= 5
 
 test "the findings for any small study are the model's" (seed: Int, cells: Few, count: Few)
@@ -75,7 +84,8 @@ test "a mistake in the study exits with 1, and a missing one with 2" with scenar
 }
 
 test "an option that's out of range exits with 2" with scenarios {
-  option = each("--cells 0", "--workers 0", "--workers 257", "--areas 0", "--seed x")
+  option =
+    each("--cells 0", "--cells 1000000001", "--workers 0", "--workers 257", "--areas 0", "--seed x")
   with_tool(() => {
     outcome = run_command("town.json {option}")
     expect outcome.exit_code == 2 and outcome.stdout == ""

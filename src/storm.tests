@@ -19,6 +19,13 @@ test "the city holds every site" {
   expect City.around(sites[..1]).radius_km == 0.0
 }
 
+test "no site lies outside the city, in whatever order they come" (spots: List<(i16, i16)>) {
+  sites = (spots + [(7, -7)]).map(((x, y)) => Site { name: "", at: Point { x: F64(x), y: F64(y) } })
+  city = City.around(sites)
+  expect sites.all(site => mesh.distance(site.at, city.center) <= city.radius_km)
+  expect city == City.around(sites.reversed())
+}
+
 test "a cell keeps to the storm parameters" (seed: Int, trial: Size) {
   cell = showers.draw_cell(town, seed, trial)
   expect 1.0 <= cell.radius_km <= 3.0 and 40.0 <= cell.core_mm_per_h <= 120.0

@@ -39,28 +39,31 @@ fn problem_with(piece: Str, replacement: Str) -> Text {
 }
 
 test problem_with {
-  `"name": "B"`, `"name": "A"`           => `two sites are named "A"`
-  `"name": "cb"`, `"name": "ab"`         => `two links are named "ab"`
+  `"name": "B"`, `"name": "A"`                     => `two sites are named "A"`
+  `"name": "cb"`, `"name": "ab"`                   => `two links are named "ab"`
   `"pairs": [`, `"pairs": [{"name": "clinic", "primary": ["ab"], "backup": ["ab"]},` => `two pairs are named "clinic"`
-  `"name": "B"`, `"name": " "`           => `"sites[1].name": can't be blank`
-  `"x_km": 3`, `"x_km": 1e9`             => `"sites[1].x_km": must be -20000 to 20000`
-  `"from": "C"`, `"from": "E"`           => `link "cb": there's no site "E"`
-  `"to": "C"`, `"to": "D"`               => `link "ac": there's no site "D"`
-  `"from": "C"`, `"from": "B"`           => `link "cb": its two ends are in the same place`
-  `"ghz": 38,`, ""                       => `link "ab": a radio link needs ghz`
-  `"ghz": 38`, `"ghz": 0.5`              => `"links[0].ghz": must be 1 to 1000`
-  `, "margin_db": 30`, ""                => `link "ab": a radio link needs margin_db`
-  `"margin_db": 30`, `"margin_db": -1`   => `"links[0].margin_db": can't be negative`
-  `"fiber"`, `"fiber", "ghz": 80`        => `link "ac": a fiber link has no ghz or polarization`
-  `"fiber"`, `"fiber", "margin_db": 6`   => "nothing"
-  `["ac"]`, `[]`                         => `"pairs[0].backup": must name at least one link`
-  `["ac"]`, `["ca"]`                     => `the backup route of "clinic": there's no link "ca"`
-  `"min": 1,`, `"min": 5,`               => `"storms.radius_km": has a min that's above its max`
-  `"min": 1,`, `"min": 0,`               => `"storms.radius_km": must be 0.01 to 1000`
-  `"min": 20`, `"min": -1`               => `"storms.core_mm_per_h": must be 0 to 10000`
-  `"min": 15`, `"min": 0`                => `"storms.speed_km_per_h": must be 0.1 to 1000`
-  "0.25", "1.5"                          => `"storms.roughness": must be 0 to 1`
-  `"storms":`, `"area_km": 0, "storms":` => `"area_km": must be 0.01 to 1000`
+  `"name": "cb"`, `"name": ""`                     => `"links[1].name": can't be blank`
+  `"name": "clinic"`, `"name": " "`                => `"pairs[0].name": can't be blank`
+  `"name": "B"`, `"name": " "`                     => `"sites[1].name": can't be blank`
+  `"x_km": 3`, `"x_km": 1e9`                       => `"sites[1].x_km": must be -20000 to 20000`
+  `"from": "C"`, `"from": "E"`                     => `link "cb": there's no site "E"`
+  `"to": "C"`, `"to": "D"`                         => `link "ac": there's no site "D"`
+  `"from": "C"`, `"from": "B"`                     => `link "cb": its two ends are in the same place`
+  `"ghz": 38,`, ""                                 => `link "ab": a radio link needs ghz`
+  `"ghz": 38`, `"ghz": 0.5`                        => `"links[0].ghz": must be 1 to 1000`
+  `, "margin_db": 30`, ""                          => `link "ab": a radio link needs margin_db`
+  `"margin_db": 30`, `"margin_db": -1`             => `"links[0].margin_db": can't be negative`
+  `"fiber"`, `"fiber", "ghz": 80`                  => `link "ac": a fiber link has no ghz or polarization`
+  `"fiber"`, `"fiber", "polarization": "vertical"` => `link "ac": a fiber link has no ghz or polarization`
+  `"fiber"`, `"fiber", "margin_db": 6`             => "nothing"
+  `["ac"]`, `[]`                                   => `"pairs[0].backup": must name at least one link`
+  `["ac"]`, `["ca"]`                               => `the backup route of "clinic": there's no link "ca"`
+  `"min": 1,`, `"min": 5,`                         => `"storms.radius_km": has a min that's above its max`
+  `"min": 1,`, `"min": 0,`                         => `"storms.radius_km": must be 0.01 to 1000`
+  `"min": 20`, `"min": -1`                         => `"storms.core_mm_per_h": must be 0 to 10000`
+  `"min": 15`, `"min": 0`                          => `"storms.speed_km_per_h": must be 0.1 to 1000`
+  "0.25", "1.5"                                    => `"storms.roughness": must be 0 to 1`
+  `"storms":`, `"area_km": 0, "storms":`           => `"area_km": must be 0.01 to 1000`
 }
 
 test "a route's links run either way, but each goes on from the last" {
@@ -71,4 +74,56 @@ test "a route's links run either way, but each goes on from the last" {
 
 test "a misspelled field is refused" {
   expect problem_with(`"polarization"`, `"polarisation"`).contains("polarisation")
+}
+
+test "an unknown field is refused wherever it is" {
+  field = each(`"sites"`, `"x_km"`, `"primary"`, `"roughness"`, `"max"`)
+  expect problem_with(field, "\"remark\": 1, {field}").ends_with("isn't allowed here")
+}
+
+// Each bounded number, as a piece of the sample and what replaces it. The number goes at each N.
+table Bounded | piece: Str              | replacement: Str                          | low: F64  | high: F64 {
+  x           | `"x_km": 3`             | `"x_km": N`                               | -20_000.0 | 20_000.0
+  y           | `"y_km": 4`             | `"y_km": N`                               | -20_000.0 | 20_000.0
+  ghz         | `"ghz": 38`             | `"ghz": N`                                | 1.0       | 1000.0
+  radius      | `"min": 1, "max": 4`    | `"min": N, "max": N`                      | 0.01      | 1000.0
+  rate        | `"min": 20, "max": 150` | `"min": N, "max": N`                      | 0.0       | 10_000.0
+  speed       | `"min": 15, "max": 60`  | `"min": N, "max": N`                      | 0.1       | 1000.0
+  heading     | `"roughness": 0.25`     | `"heading_degrees": {"min": N, "max": N}` | -360.0    | 360.0
+  roughness   | "0.25"                  | "N"                                       | 0.0       | 1.0
+  side        | `"storms":`             | `"area_km": N, "storms":`                 | 0.01      | 1000.0
+}
+
+fn Bounded.problem(self, value: F64) -> Text {
+  problem_with(@piece, @replacement.replace("N", "{value}"))
+}
+
+test "a number may be at either of its bounds, but not past them" {
+  number = each(Bounded.all)
+  expect number.problem(each(number.low, number.high)) == "nothing"
+  expect number.problem(each(number.low - 1e-6, number.high + 1e-6))
+    .ends_with("must be {number.low} to {number.high}")
+}
+
+test "a margin can't be infinite" {
+  expect problem_with(`"margin_db": 30`, "\"margin_db\": {each("1e999", `"Infinity"`)}")
+    .contains("margin_db")
+}
+
+test "what's left out has the default that README.md gives" {
+  plan = parse(sample.replace(`"roughness": 0.25`, `"heading_degrees": {"min": 0, "max": 360}`))
+  expect plan.storms.roughness == 0.5 and plan.grid.side_km == 1.0
+  expect plan.storms.heading_degrees == parse(sample).storms.heading_degrees
+}
+
+test "a seed's cells depend on every site, but not on the links, pairs or areas" {
+  (before, _) = sample.cut_text(`"links"`)
+  (_, some(after)) = sample.cut_text(`"storms"`) else panic("the sample has storms")
+  bare = "{before}\"links\": [], \"pairs\": [], \"area_km\": 7, \"storms\"{after}"
+  cells = [sample, bare, bare.replace(`"x_km": 6`, `"x_km": 60`)].map(source => {
+    plan = parse(source)
+    plan.storms.draw_cell(plan.city, 1, 0)
+  })
+
+  expect cells[0] == cells[1] and cells[1] != cells[2]
 }
