@@ -37,3 +37,7 @@
 - The grid has a square centered on the origin, and a square includes its west and south edges.
 - Pairs that tie on seconds and cells, and links that tie on seconds, stay in the study's order.
   Areas that tie go from west to east, and then from south to north.
+- An area's causes that tie go by the study's order of their primary links, and then of their backup
+  links. If two sites are equally near an area, the first in the study is named.
+- In the text report, a share that's above 0 but under 0.01% is shown as `<0.01%`, and one that's
+  over 99.99% but short of the whole as `>99.99%`.

@@ -99,9 +99,12 @@ fn section(title: Str, header: List<Text>, aligns: [unicode.Align], rows: [List<
   "{title}\n{unicode.format_table([header] + rows, aligns)}"
 }
 
-// An outage that's rare is never rounded down to look like none.
+// An outage that's rare is never rounded down to look like none, and a part is never rounded up to
+// look like the whole.
 fn percent(part: Int, whole: Int) -> Text {
   if whole == 0 { return "-" }
   value = 100.0 * F64(part) / F64(whole)
-  if part > 0 and value < 0.01 { "<0.01%" } else { "{value.to_fixed(2)}%" }
+  if part > 0 and value < 0.01 { return "<0.01%" }
+  if part < whole and value > 99.99 { return ">99.99%" }
+  "{value.to_fixed(2)}%"
 }

@@ -74,8 +74,11 @@ test "a name can't send commands to the terminal" {
 }
 
 test percent {
-  0, 0         => "-"
-  0, 5         => "0.00%"
-  1, 1_000_000 => "<0.01%"
-  1, 3         => "33.33%"
+  0, 0            => "-"
+  0, 5            => "0.00%"
+  1, 1_000_000    => "<0.01%"
+  1, 3            => "33.33%"
+  9999, 10_000    => "99.99%"
+  99_999, 100_000 => ">99.99%"
+  5, 5            => "100.00%"
 }
