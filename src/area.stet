@@ -48,6 +48,7 @@ pub fn find_cause(pair: Pair, faded: Faded, grid: Grid) -> Cause? {
 
   var nearest: Cause? = none, nearest_km = 0.0
   for at, primary_link in pair.primary {
+    // `nearest_km` is the gap of the best cause so far, which no pair of links has beaten yet.
     invariant if nearest is some(cause) { identical(nearest_km, gap_km(cause, faded)) }
     invariant every link in pair.primary[..at] { is_no_farther(nearest, link, pair.backup, faded) }
 

@@ -95,6 +95,7 @@ fn measure_loss(link: Link, radio: Radio, cell: Cell, center: Point, wet: Stretc
   proved require identical(wet.piece_km, link.length_km() / F64(wet.pieces))
   claim if is_dry_outside(exposure, wet) { identical(result.db, exposure.db()) }
 
+  // The pieces on either side of the stretch can be left out of the sum.
   proof margin.dry_pieces_add_nothing(exposure, 0, wet.first)
   proof margin.dry_pieces_add_nothing(exposure, max(wet.first, wet.end), wet.pieces)
   var loss = Loss { db: 0.0, hot_spot: link.from }, hardest = 0.0
