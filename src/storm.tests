@@ -95,7 +95,13 @@ test "each parameter is drawn evenly, whatever the others are" {
 
 test "the slowest cell can cross the largest city" (trial: Size) {
   storms = Storms { ..showers, radius_km: exactly(1000.0), speed_km_per_h: exactly(0.1) }
-  expect storms.draw_cell(City { ..town, radius_km: 28_285.0 }, 1, trial).seconds > 0
+  city = City { ..town, radius_km: 28_285.0 }
+  cell = storms.draw_cell(city, 1, trial)
+  expect cell.seconds > 0
+
+  // It moves 28 mm in a second, so this still tells its last second from the next.
+  expect cell.gap_to(city, 0).abs() < 1e-9
+  expect cell.gap_to(city, cell.seconds - 1) < 1e-9 and cell.gap_to(city, cell.seconds) > -1e-9
 }
 
 test "a smooth cell is a dome, and roughness moves its rain up and down" {

@@ -5,6 +5,13 @@ here=$(dirname "$0")
 
 "$PROGRAM" "$here/../examples/harbor.json" --cells 5000 | grep '^5,000 cells'
 
+# With no options, the example gives the lines that README.md shows, and three areas for a pair.
+"$PROGRAM" "$here/../examples/harbor.json" > harbor
+sed -n '/^The first run/,/^\*Cells\*/s/^    //p' "$here/../README.md" | tr -s ' ' > shown
+[ "$(wc -l < shown)" -ge 10 ]
+tr -s ' ' < harbor | grep -Fx -f shown | diff shown -
+[ "$(grep -c '^Bank .* + ' harbor)" = 3 ]
+
 # A grid of 23 by 23 sites has 1,012 radio links. Each of the 400 pairs goes both ways around a
 # block of three by three.
 awk -v n=23 '
@@ -38,3 +45,8 @@ awk -v n=23 '
 "$PROGRAM" grid.json --cells 60 --json --workers 8 | cmp alone -
 [ "$(grep -c '"joint_cells"' alone)" = 400 ]
 grep -q '"nearest_site"' alone
+
+# However large the mesh is, the text report has a row for every link and pair.
+"$PROGRAM" grid.json --cells 2 > text
+[ "$(sed -n '/^Link /,$p' text | grep -c '^[en][0-9]')" = 1012 ]
+[ "$(sed -n '/^Pair .*Overlap/,/^$/p' text | grep -c '^[0-9]')" = 400 ]
