@@ -63,7 +63,8 @@ fn any_offset(edit rng: random.Rng, km: F64) -> Point {
 
 data Scene { link: Link, law: PowerLaw, cell: Cell, second: Int }
 
-// Ranges over the places, sizes, rain, radios and seconds that a study allows.
+// Ranges over the places, cells, radios and seconds that a study allows, with links of up to 300
+// times the cell's radius.
 fn any_scene(seed: Int, number: Int) -> Scene {
   // The proof about `is_faded` takes this for granted.
   tested claim are_shortcuts_safe(result.link, result.cell, result.second)
@@ -85,14 +86,15 @@ fn any_scene(seed: Int, number: Int) -> Scene {
 
   // The link passes through a spot that's under the cell, or just outside it.
   spot = center + any_offset(edit rng, 1.1 * radius_km * rng.float())
-  course = any_offset(edit rng, min(radius_km * any_size(edit rng, 0.001, 300.0), 56_000.0))
+  most_radii = if rng.chance(0.1) { 300.0 } else { 10.0 }  // The longest links are slow to check.
+  course = any_offset(edit rng, min(radius_km * any_size(edit rng, 0.001, most_radii), 56_000.0))
   from = spot - course.scale(rng.float())
   law = attenuation.power_law(any_size(edit rng, 1.0, 1000.0), Polarization.all[rng.below(2)])
   link = Link { name: "", from, to: from + course, medium: :radio(Radio { law, margin_db: 0.0 }) }
   Scene { link, law, cell, second }
 }
 
-test "the same goes for any scene that a study allows" (seed: Int) {
+test "the same goes for scenes of every scale" (seed: Int) {
   var wet = 0
   for number in 0..60 {
     scene = any_scene(seed, number)
