@@ -48,21 +48,28 @@ that falls from the core rate to nothing at its edge, and Perlin noise moves tha
 most the fraction `roughness`. A radio link's fade is the ITU-R P.838-3 loss added up along its path.
 
 ## How sure it is
-Proved:
-- In the tally, a pair's joint seconds never exceed either route's own, and no link is down for
-  longer than the trials lasted.
-- Given which links are past their margins, a route's outage grows exactly when one of its links is,
-  and the joint outage exactly when both routes are down in the same second.
-- Each trial is handed out once, and the worker that gets it runs it once. A trial's seconds are
-  split into runs with no gap or overlap, and recording a run adds just its seconds.
-- The seconds that the tally charges to a pair's areas add up to its joint seconds. The two links that
-  are picked as a second's cause are faded, and are one from each route.
-- Ranking keeps every pair, and puts those with more joint seconds first.
+The proofs follow a run in stages. Each says what holds if its stage finishes, and none rules out a
+crash.
 
-Only tested:
-- The cells, and whether a link is past its margin, which is compared with a plain version. The
-  P.838-3 coefficients haven't been compared with a published copy, nor the model with real rain.
-- That the proved steps are joined up rightly, against a plain second-by-second count.
-- That a seed's results are the same for any number of workers, in simulated orders and on real
-  threads.
-- Reading the study, counting cells, which area a second is charged to, and printing the report.
+| Stage | Proved | Where the proof stops |
+|-|-|-|
+| The study | If it's accepted, each link has the ends, radio and margin that its entry gives, and each route has the links that it names | Reading the JSON, and which studies are refused |
+| The cells | A cell's radius, core rate, speed, heading and texture are drawn from the random stream of the whole seed and the trial's number | Where it starts, how long it lasts, how hard it rains inside, and that the draws are even and within their spreads |
+| Fades | A link is faded in a second exactly when its loss, added up over its whole length, is past its margin | This assumes that two shortcuts are safe: there's no loss outside the stretch under the cell, and no more than a quick ceiling inside it. Where the hot spot is isn't proved |
+| A trial | Each second is counted once. A route is down exactly when one of its links is faded, and a joint outage is counted exactly when both routes are down in the same second | |
+| The workers | As many are started as were asked for. Each trial's number is handed out once, and the worker that gets it records that trial's own cell, once. The shared tally's seconds for each link, route and pair are the sum of what was recorded, in any order | The prover can't follow the tally from one thread to another. So these parts are proved, but not the sentence that they add up to: that the totals are those of every trial, once each, for any number of workers |
+| The tally | A pair's joint seconds never exceed either route's own, and no link is down for longer than the trials lasted. Each joint second is charged to one cause: a faded link from each route, with no two hot spots nearer than theirs | Which square holds the point midway between them, and that no other worker gets in while a trial is entered, which the count of cells relies on |
+| The findings | Every link and pair is listed with its own seconds under its own name, worst first. A pair's areas add up to its joint seconds, and each has what was charged to its square. Areas go worst first, then west to east, then south to north | The causes listed in an area, its center and nearest site, the shared links, the order of other ties, and printing as text or JSON |
+
+Every run checks that it entered as many trials as were asked for, and stops if it didn't.
+
+All that's in the last column is only tested:
+- Whether a link is past its margin, and where, is compared with a plain version that has no
+  shortcuts, on cells of every size and speed. The shortcuts are also tried directly.
+- The whole JSON report is compared with a second-by-second model, on small made-up studies. The
+  counts are also compared for 5,000 cells, and for cells that take hours. Both use the program's own
+  cells, which have separate tests.
+- A seed's results are the same for different numbers of workers, in simulated orders and on real
+  threads. On Linux, a script checks that the workers really do run at once.
+
+The P.838-3 coefficients haven't been compared with a published copy, nor the model with real rain.
