@@ -17,7 +17,7 @@ count_busy() {
 expect_busy() {
   wanted=$1
   shift
-  STET_CORES=2 "$PROGRAM" "$here/../examples/harbor.json" --cells 200000 "$@" > /dev/null &
+  STET_CORES=2 "$PROGRAM" --cells 200000 "$@" > /dev/null &
   pid=$!
   trap 'kill $pid' EXIT
 
@@ -36,6 +36,10 @@ expect_busy() {
   wait $pid 2> /dev/null || true
 }
 
-expect_busy 1 --workers 1
-expect_busy 3 --workers 3
-expect_busy 2  # By default there's one for each core.
+harbor=$here/../examples/harbor.json
+expect_busy 1 "$harbor" --workers 1
+expect_busy 3 "$harbor" --workers 3
+expect_busy 2 "$harbor"  # By default there's one for each core.
+
+awk -v n=23 -v pairs=5000 -v side=8 -f "$here/grid.awk" > many-pairs.json
+expect_busy 3 many-pairs.json --workers 3
