@@ -41,5 +41,12 @@ expect_busy 1 "$harbor" --workers 1
 expect_busy 3 "$harbor" --workers 3
 expect_busy 2 "$harbor"  # By default there's one for each core.
 
-awk -v n=23 -v pairs=5000 -v side=8 -f "$here/grid.awk" > many-pairs.json
-expect_busy 3 many-pairs.json --workers 3
+# Whatever makes a study large, the workers share that work, and don't queue for the ledger.
+grid() { awk -v n="$1" -v pairs="$2" -v side="$3" -f "$here/grid.awk"; }
+grid 40 1 1 > many-links.json
+grid 5 5000 1 > many-pairs.json
+grid 23 400 22 > long-routes.json
+grid 23 5000 8 > many-long-routes.json
+grid 8 400 2 | sed 's/"storms"/"area_km": 0.01, &/' > small-areas.json
+grid 8 400 2 | sed 's/"min": 15, "max": 60/"min": 1, "max": 2/' > slow-cells.json
+for study in *.json; do expect_busy 3 "$study" --workers 3; done
