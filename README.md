@@ -58,7 +58,7 @@ crash.
 | Fades | A link is faded in a second exactly when its loss, added up over its whole length, is past its margin | This assumes that two shortcuts are safe: there's no loss outside the stretch under the cell, and no more than a quick ceiling inside it. The link's length, its P.838-3 coefficients and its hot spot aren't proved |
 | A trial | Each second is counted once. A route is down exactly when one of its links is faded, and a joint outage is counted exactly when both routes are down in the same second | |
 | The workers | As many are started as were asked for. Each trial's number is handed out once, and the worker that gets it records that trial's own cell, once. The shared tally's seconds for each link, route and pair are the sum of what was recorded, in any order | The prover can't follow the tally from one thread to another. So these parts are proved, but not the sentence that they add up to: that the totals are those of every trial, once each, for any number of workers |
-| The tally | A pair's joint seconds never exceed either route's own, and no link is down for longer than the trials lasted. Each joint second is charged to one cause: the faded link from each route whose hot spots are nearest each other | Which square holds the point midway between them, and that no other worker gets in while a trial is entered, which the count of cells relies on |
+| The tally | A pair's joint seconds never exceed either route's own, and no link is down for longer than the trials lasted. Each joint second is charged to one cause: the faded link from each route whose hot spots are nearest each other | Which square holds the point midway between them |
 | The findings | Every link and pair is listed with its own seconds under its own name, worst first. A pair's areas add up to its joint seconds, and each has what was charged to its square. Areas go worst first, then west to east, then south to north | The causes listed in an area, its center and nearest site, the shared links, the order of other ties, and printing as text or JSON |
 
 Every run checks that it entered as many trials as were asked for, and stops if it didn't.

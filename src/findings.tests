@@ -11,12 +11,12 @@ const se = 3
 
 fn findings_of(outages: [Outage]) -> Findings {
   plan = study.parse(samples.town)
-  var totals = Tally.new(plan.mesh, plan.grid)
+  var totals = Tally.new(plan.mesh)
   for outage in outages {
     spot = Point { x: outage.x, y: outage.y }
     faded = Map.of_pairs([(outage.links.0, spot), (outage.links.1, spot)])
-    totals.record(Spell { start: 0, end: outage.seconds, faded })
-    totals.end_trial()
+    spell = Spell { start: 0, end: outage.seconds, faded }
+    totals.add(Tally.of_trial(plan.mesh, plan.grid, [spell]))
   }
 
   summarize(plan, 1, totals)

@@ -3,6 +3,7 @@ import extra/perlin
 import ./attenuation
 import ./mesh { Link, Point, Radio }
 import ./storm { Cell }
+import ./tally { PairTally, Tally }
 
 // It goes east along y = 0 at 10 m/s, and is over the origin at second 300.
 pub const smooth_cell = Cell {
@@ -22,6 +23,11 @@ pub fn radio_link(from: (F64, F64), to: (F64, F64), margin_db: F64) -> Link {
     to: Point { x: to.0, y: to.1 },
     medium: :radio(Radio { law: attenuation.power_law(38.0, :horizontal), margin_db }),
   }
+}
+
+// All that a tally holds at run time. It has no `==` of its own, because of its proof-only field.
+pub fn figures(totals: Tally) -> (Int, Int, List<Int>, List<PairTally>) {
+  (totals.trials, totals.seconds, totals.link_seconds, totals.pairs)
 }
 
 // A small town with quick cells, so that a trial is cheap. "square" goes around both sides of the

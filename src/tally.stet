@@ -12,9 +12,8 @@ pub type PairTally {
   pub readonly primary_seconds: Int = 0,
   pub readonly backup_seconds: Int = 0,
   pub readonly joint_seconds: Int = 0,
-  pub readonly joint_cells: Int = 0,  // The finished trials that had a joint outage.
+  pub readonly joint_cells: Int = 0,             // The trials that had a joint outage.
   pub readonly causes: Map<Cause, Int> = Map(),  // The joint seconds of each.
-  is_hit: Bool = false,  // Whether the trial that's being recorded has had one.
 }
   // A pair's joint outage seconds never exceed either route's own.
   claim 0 <= @joint_seconds <= min(@primary_seconds, @backup_seconds)
@@ -24,60 +23,88 @@ pub type PairTally {
   claim every _, seconds in @causes { seconds > 0 }
 
   // A cell is only blamed if it caused a joint second, and no joint second is without a cell.
-  claim 0 <= @joint_cells and @joint_cells + Int(@is_hit) <= @joint_seconds
-  claim if @joint_seconds > 0 { @is_hit or @joint_cells > 0 }
+  claim 0 <= @joint_cells <= @joint_seconds
+  claim if @joint_seconds > 0 { @joint_cells > 0 }
 
-fn PairTally.record(edit self, spell: Spell, grid: Grid) {
-  claim has_counted(old self, self, spell)
-  claim has_blamed(old self, self, spell, grid)
+spec fn PairTally.charged(self, cause: Cause) -> Int { @causes.get(cause) else 0 }
 
-  if is_down(@pair.primary, spell.faded) { @primary_seconds += spell.seconds() }
-  if is_down(@pair.backup, spell.faded) { @backup_seconds += spell.seconds() }
-  if area.find_cause(@pair, spell.faded, grid) is some(cause) {
-    @joint_seconds += spell.seconds()
-    @causes.get_or_insert(cause, 0) += spell.seconds()
-    @is_hit = true
+// A route is down exactly when one of its links is faded, and the pair exactly when both routes
+// are.
+spec fn PairTally.is_sum_of(self, spells: [Spell]) -> Bool {
+  @primary_seconds == count.by_spell(spells, @pair.primary, @pair.primary)
+    and @backup_seconds == count.by_spell(spells, @pair.backup, @pair.backup)
+    and @joint_seconds == count.by_spell(spells, @pair.primary, @pair.backup)
+}
+
+// Each spell's seconds go to its own cause and no other, and the cell is blamed once if at all.
+spec fn PairTally.blames(self, spells: [Spell], grid: Grid) -> Bool {
+  @joint_cells == Int(@joint_seconds > 0) and every cause: Cause {
+    @charged(cause) == spells.sum(spell => {
+      if area.find_cause(@pair, spell.faded, grid) == cause { spell.end - spell.start } else { 0 }
+    })
   }
 }
 
-// A route's outage grows exactly when one of its links is faded, and the joint outage exactly when
-// both routes' do.
-spec fn has_counted(before: PairTally, after: PairTally, spell: Spell) -> Bool {
-  seconds = spell.end - spell.start
-  primary = any link in before.pair.primary { spell.faded.has(link) }
-  backup = any link in before.pair.backup { spell.faded.has(link) }
-  after.pair == before.pair
-    and after.primary_seconds == before.primary_seconds + (if primary { seconds } else { 0 })
-    and after.backup_seconds == before.backup_seconds + (if backup { seconds } else { 0 })
-    and after.joint_seconds == before.joint_seconds + (if primary and backup { seconds } else { 0 })
-}
+fn PairTally.of_trial(pair: Pair, spells: [Spell], grid: Grid) -> PairTally {
+  claim result.pair == pair and result.is_sum_of(spells) and result.blames(spells, grid)
 
-// The seconds go to the spell's cause and no other. A joint outage marks the trial's cell, which
-// isn't counted until the trial ends.
-spec fn has_blamed(before: PairTally, after: PairTally, spell: Spell, grid: Grid) -> Bool {
-  found = area.find_cause(before.pair, spell.faded, grid)
-  after.is_hit == (before.is_hit or after.joint_seconds > before.joint_seconds)
-    and after.joint_cells == before.joint_cells
-    and every cause: Cause {
-      (after.causes.get(cause) else 0)
-        == (before.causes.get(cause) else 0)
-          + (if found == cause { spell.end - spell.start } else { 0 })
+  var primary_seconds = 0, backup_seconds = 0, joint_seconds = 0, causes = Map<Cause, Int>()
+  for spell in spells {
+    is_primary_down = is_down(pair.primary, spell.faded)
+    is_backup_down = is_down(pair.backup, spell.faded)
+    if is_primary_down { primary_seconds += spell.seconds() }
+    if is_backup_down { backup_seconds += spell.seconds() }
+    if is_primary_down and is_backup_down {
+      cause = area.find_cause(pair, spell.faded, grid) else panic("both routes are down")
+      joint_seconds += spell.seconds()
+      causes.get_or_insert(cause, 0) += spell.seconds()
     }
+  }
+
+  joint_cells = Int(joint_seconds > 0)
+  PairTally { pair, primary_seconds, backup_seconds, joint_seconds, joint_cells, causes }
 }
 
-fn PairTally.end_trial(edit self) {
-  if @is_hit { @joint_cells += 1 }
-  @is_hit = false
+spec fn PairTally.is_total_of(self, one: PairTally, other: PairTally) -> Bool {
+  @pair == one.pair
+    and @primary_seconds == one.primary_seconds + other.primary_seconds
+    and @backup_seconds == one.backup_seconds + other.backup_seconds
+    and @joint_seconds == one.joint_seconds + other.joint_seconds
+    and @joint_cells == one.joint_cells + other.joint_cells
+    and every cause: Cause { @charged(cause) == one.charged(cause) + other.charged(cause) }
+}
+
+fn PairTally.add(edit self, other: PairTally) {
+  claim @is_total_of(old self, other)
+
+  @primary_seconds += other.primary_seconds
+  @backup_seconds += other.backup_seconds
+  @joint_seconds += other.joint_seconds
+  @joint_cells += other.joint_cells
+  add_charges(edit @causes, other.causes)
+}
+
+fn add_charges(edit causes: Map<Cause, Int>, more: Map<Cause, Int>) {
+  claim causes.values().sum() == (old causes).values().sum() + more.values().sum()
+  claim every cause: Cause {
+    causes.has(cause) == ((old causes).has(cause) or more.has(cause))
+      and (causes.get(cause) else 0) == ((old causes).get(cause) else 0) + (more.get(cause) else 0)
+  }
+
+  for cause, seconds in more { causes.get_or_insert(cause, 0) += seconds }
 }
 
 // Everything here is a sum of whole numbers, so the order of the trials makes no difference.
 pub type Tally {
-  grid: Grid,
   pub readonly trials: Int = 0,
   pub readonly seconds: Int = 0,
   pub readonly link_seconds: List<Int>,
   pub readonly pairs: List<PairTally>,
+  pub readonly spells: ProofOnly<List<Spell>> = proof_only([]),  // All that it has counted.
 }
+  // It has each of those spells' seconds once, and no others.
+  claim @is_sum_of(@spells)
+
   // Nothing is down for longer than the trials lasted.
   claim every down in @link_seconds { 0 <= down <= @seconds }
 
@@ -90,64 +117,77 @@ pub type Tally {
 pub spec fn Tally.is_sum_of(self, spells: [Spell]) -> Bool {
   @seconds == spells.sum(spell => spell.end - spell.start)
     and (every link, down in @link_seconds { down == count.by_spell(spells, [link], [link]) })
-    and every counts in @pairs {
-      counts.primary_seconds == count.by_spell(spells, counts.pair.primary, counts.pair.primary)
-        and counts.backup_seconds == count.by_spell(spells, counts.pair.backup, counts.pair.backup)
-        and counts.joint_seconds == count.by_spell(spells, counts.pair.primary, counts.pair.backup)
-    }
+    and every counts in @pairs { counts.is_sum_of(spells) }
 }
 
-pub fn Tally.new(network: Mesh, grid: Grid) -> Tally {
-  claim result.trials == 0 and result.seconds == 0
-  claim identical(result.grid, grid)
+pub fn Tally.new(network: Mesh) -> Tally {
+  claim result.trials == 0 and result.seconds == 0 and result.spells.size == 0
   claim result.link_seconds.size == network.links.size
   claim result.pairs.map(counts => counts.pair) == network.pairs
-  claim every counts in result.pairs { counts.primary_seconds == 0 and counts.backup_seconds == 0 }
 
   Tally {
-    grid,
     link_seconds: List.filled(network.links.size, 0),
     pairs: network.pairs.map(pair => PairTally { pair }),
   }
 }
 
-// Record all of one trial's spells, and then call `end_trial`, before any other trial's.
-pub fn Tally.record(edit self, spell: Spell) {
-  claim @seconds == old @seconds + (spell.end - spell.start)
-  claim @link_seconds.size == (old @link_seconds).size and @pairs.size == (old @pairs).size
-  claim every link, before in old @link_seconds {
-    @link_seconds[link]
-      == before + (if spell.faded.has(link) { spell.end - spell.start } else { 0 })
-  }
+pub fn Tally.of_trial(network: Mesh, grid: Grid, spells: [Spell]) -> Tally {
+  claim result.trials == 1 and identical(result.spells, spells)
+  claim result.link_seconds.size == network.links.size
+  claim result.pairs.map(counts => counts.pair) == network.pairs
+  claim every counts in result.pairs { counts.blames(spells, grid) }
 
-  claim every at, before in old @pairs { has_counted(before, @pairs[at], spell) }
-  claim every at, before in old @pairs { has_blamed(before, @pairs[at], spell, @grid) }
-  claim @trials == old @trials and identical(@grid, old @grid)
+  link_seconds = count_links(network.links.size, spells)
 
-  @seconds += spell.seconds()
-  for link, edit down in @link_seconds {
-    if spell.faded.has(link) { down += spell.seconds() }
-  }
+  // In a large mesh a cell misses most pairs, and those needn't be looked at in every spell.
+  pairs = network.pairs.map(pair => {
+    if is_spared(pair.primary, link_seconds) and is_spared(pair.backup, link_seconds) {
+      PairTally { pair }
+    } else {
+      PairTally.of_trial(pair, spells, grid)
+    }
+  })
 
-  for edit pair in @pairs { pair.record(spell, @grid) }
+  seconds = spells.sum(spell => spell.seconds())
+  Tally { trials: 1, seconds, link_seconds, pairs, spells: proof_only(spells) }
 }
 
-pub fn Tally.end_trial(edit self) {
-  // Ending a trial counts it, and its cell for each pair that it hit. It changes no count of
-  // seconds.
-  claim @trials == old @trials + 1 and identical(@grid, old @grid)
-  claim @seconds == old @seconds and @link_seconds == old @link_seconds
-  claim @pairs.size == (old @pairs).size
-  claim every at, before in old @pairs {
-    identical(@pairs[at], PairTally {
-      ..before,
-      joint_cells: before.joint_cells + Int(before.is_hit),
-      is_hit: false,
-    })
+fn count_links(links: Size, spells: [Spell]) -> List<Int> {
+  claim result.size == links
+  claim every link, down in result { down == count.by_spell(spells, [link], [link]) }
+  claim every link, down in result {
+    0 <= down <= spells.sum(spell => spell.end - spell.start) and every spell in spells {
+      if spell.faded.has(link) { down > 0 }
+    }
   }
 
-  @trials += 1
-  for edit pair in @pairs { pair.end_trial() }
+  var link_seconds = List.filled(links, 0)
+  for spell in spells {
+    for link, edit down in link_seconds {
+      if spell.faded.has(link) { down += spell.seconds() }
+    }
+  }
+
+  link_seconds
+}
+
+fn is_spared(route: [LinkId], link_seconds: [Int]) -> Bool {
+  route.all(link => link_seconds[link] == 0)
+}
+
+// Adds the trials of another tally of the same mesh.
+pub fn Tally.add(edit self, other: Tally) {
+  require other.link_seconds.size == @link_seconds.size and other.pairs.size == @pairs.size
+  require every at, counts in @pairs { other.pairs[at].pair == counts.pair }
+  claim @trials == old @trials + other.trials and identical(@spells, old @spells + other.spells)
+  claim @link_seconds.size == (old @link_seconds).size and @pairs.size == (old @pairs).size
+  claim every at, before in old @pairs { @pairs[at].is_total_of(before, other.pairs[at]) }
+
+  @trials += other.trials
+  @seconds += other.seconds
+  for link, edit down in @link_seconds { down += other.link_seconds[link] }
+  for at, edit counts in @pairs { counts.add(other.pairs[at]) }
+  @spells = proof_only(@spells + other.spells)
 }
 
 // It doesn't matter to any count of seconds which worker's spells were recorded first.

@@ -1,6 +1,6 @@
 import ./area { Square }
 import ./mesh { Point }
-import ./samples { radio_link }
+import ./samples { figures, radio_link }
 
 // The second pair's routes share link 1.
 const network = Mesh {
@@ -22,10 +22,9 @@ fn spell_of(seconds: Size, links: [LinkId]) -> Spell {
 }
 
 fn tally_of(trials: [List<Spell>]) -> Tally {
-  var tally = Tally.new(network, Grid { side_km: 1.0 })
+  var tally = Tally.new(network)
   for spells in trials {
-    for spell in spells { tally.record(spell) }
-    tally.end_trial()
+    tally.add(Tally.of_trial(network, Grid { side_km: 1.0 }, spells))
   }
 
   tally
@@ -65,5 +64,5 @@ type SampleLink = Int where 0 <= it < 4
 
 test "the order of the trials makes no difference" (trials: List<List<List<SampleLink>>>) {
   spells = trials.map(seconds => seconds.map(links => spell_of(1, links.map(link => Size(link)))))
-  expect tally_of(spells) == tally_of(spells.reversed())
+  expect figures(tally_of(spells)) == figures(tally_of(spells.reversed()))
 }

@@ -10,8 +10,8 @@ pub data Spell { start: Size, end: Size, faded: Faded } where start < end
 
 pub fn Spell.seconds(self) -> Size { @end - @start }
 
-// Looks at every second of the trial. Neighbors that are alike share a spell, which keeps the
-// workers' turns at the ledger short.
+// Looks at every second of the trial. Neighbors that are alike share a spell, so there's less to
+// tally.
 pub fn drive(links: [Link], cell: Cell) -> List<Spell> {
   // Every second is in exactly one spell.
   claim covers(result, cell.seconds)

@@ -2,7 +2,7 @@
 import cores
 import ./study { Study }
 import ./tally { Tally }
-import ./trial { Spell }
+import ./trial
 
 // This many of the longest trials still have a number of seconds that fits in an Int.
 pub type CellCount = Int where 1 <= it <= 1_000_000_000
@@ -10,25 +10,17 @@ pub type CellCount = Int where 1 <= it <= 1_000_000_000
 // The runtime starts at most this many threads.
 pub type WorkerCount = Int where 1 <= it <= 256
 
-type Books {
-  cells: CellCount,
-  dealt: Int = 0,
-  tally: Tally,
-  recorded: ProofOnly<List<Spell>> = proof_only([]),
-}
+// Only one worker at a time can use these, so each counts its trial first and brings just the sums.
+type Books { cells: CellCount, dealt: Int = 0, tally: Tally }
   claim 0 <= @dealt <= @cells
-
-  // However the workers take turns, the tally has each recorded second once, and no others.
-  claim @tally.is_sum_of(@recorded)
-
   claim every method { @cells == old @cells }
   claim every method {
     @tally.pairs.map(counts => counts.pair) == (old @tally).pairs.map(counts => counts.pair)
   }
   claim every method except [deal] { @dealt == old @dealt }
-  claim every method except [record] { identical(@recorded, old @recorded) }
+  claim every method except [record] { identical(@tally, old @tally) }
 
-locked port Ledger = Books { deal, record, end_trial, totals }
+locked port Ledger = Books { deal, record, totals }
 
 // Returns the number of the next trial to run.
 fn Books.deal(edit self) -> Int? {
@@ -44,17 +36,12 @@ fn Books.deal(edit self) -> Int? {
   @dealt - 1
 }
 
-fn Books.record(edit self, spell: Spell) {
-  claim identical(@recorded, old @recorded + [spell])
+fn Books.record(edit self, counted: Tally) {
+  // However the workers take turns, the tally has each recorded second once, and no others.
+  claim identical(@tally.spells, old @tally.spells + counted.spells)
+  claim @tally.trials == old @tally.trials + counted.trials
 
-  @tally.record(spell)
-  @recorded = proof_only(@recorded + [spell])
-}
-
-fn Books.end_trial(edit self) {
-  claim @tally.trials == old @tally.trials + 1
-
-  @tally.end_trial()
+  @tally.add(counted)
 }
 
 fn Books.totals(self) -> Tally {
@@ -64,10 +51,10 @@ fn Books.totals(self) -> Tally {
 }
 
 fn open_books(plan: Study, cells: CellCount) -> Books {
-  claim result.cells == cells and result.dealt == 0 and result.recorded.size == 0
-  claim identical(result.tally, Tally.new(plan.mesh, plan.grid))
+  claim result.cells == cells and result.dealt == 0
+  claim identical(result.tally, Tally.new(plan.mesh))
 
-  Books { cells, tally: Tally.new(plan.mesh, plan.grid) }
+  Books { cells, tally: Tally.new(plan.mesh) }
 }
 
 // Returns the totals of trials 0 to `cells - 1`. A proof can't follow the ledger from one thread to
@@ -79,7 +66,6 @@ pub fn run_trials(plan: Study, seed: Int, cells: CellCount, workers: WorkerCount
   claim open_books.calls.size == 1 and work.calls.size == workers
   claim never uses Books.deal except [work]
   claim never uses Books.record except [work]
-  claim never uses Books.end_trial except [work]
 
   // The result is what the books held once they had all finished.
   claim before Books.totals(_) { work.calls.size == workers }
@@ -113,25 +99,15 @@ fn work(plan: Study, seed: Int) {
 }
 
 fn run_trial(plan: Study, seed: Int, number: Int) {
-  // It records the spells of this trial's own cell, each once, and takes no other trial's number.
-  claim identical(
-    Ledger.record.calls.map(call => call.args.spell),
-    trial.drive(plan.mesh.links, plan.storms.draw_cell(plan.city, seed, number)),
-  )
-  claim Ledger.end_trial.calls.size == 1
+  // It records the tally of this trial's own cell, once, and takes no other trial's number.
+  claim before Ledger.record(counted) {
+    spells = trial.drive(plan.mesh.links, plan.storms.draw_cell(plan.city, seed, number))
+    identical(counted, Tally.of_trial(plan.mesh, plan.grid, spells))
+  }
+
+  claim Ledger.record.calls.size == 1
   claim never uses Ledger.deal
 
-  enter(trial.drive(plan.mesh.links, plan.storms.draw_cell(plan.city, seed, number)))
-}
-
-fn enter(spells: [Spell]) {
-  claim identical(Ledger.record.calls.map(call => call.args.spell), spells)
-  claim Ledger.end_trial.calls.size == 1
-  claim before Ledger.end_trial() { Ledger.record.calls.size == spells.size }
-
-  // If two workers' spells were interleaved, one cell would get the blame for the other's outage.
-  atomic Ledger {
-    for spell in spells { Ledger.record(spell) }
-    Ledger.end_trial()
-  }
+  cell = plan.storms.draw_cell(plan.city, seed, number)
+  Ledger.record(Tally.of_trial(plan.mesh, plan.grid, trial.drive(plan.mesh.links, cell)))
 }

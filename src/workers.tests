@@ -1,5 +1,5 @@
 import ./plain
-import ./samples
+import ./samples { figures }
 
 data PairCounts { primary: Int = 0, backup: Int = 0, joint: Int = 0, cells: Int = 0 }
 data Counts { trials: Int, seconds: Int, links: List<Int>, pairs: List<PairCounts> }
@@ -91,11 +91,12 @@ test "however the workers take turns, joint tallies stay in bounds and the resul
       simulate(only: [], () => cores.each(3, _ => work(plan, 1)))
     })
 
-    expect Ledger.totals() == alone
+    expect figures(Ledger.totals()) == figures(alone)
   }
 }
 
 test "run_trials gives one worker's result, in any order that several take" {
   plan = study.parse(samples.town)
-  expect simulate(only: [], () => run_trials(plan, 2, 5, 4)) == run_trials(plan, 2, 5, 1)
+  together = simulate(only: [], () => run_trials(plan, 2, 5, 4))
+  expect figures(together) == figures(run_trials(plan, 2, 5, 1))
 }
