@@ -21,6 +21,13 @@ test "the hot spot is where the link comes nearest to a smooth cell's center" {
   expect mesh.distance(loss.hot_spot, Point { x: 0.0, y: 0.5 }) < 0.04
 }
 
+test "a link that's short beside the cell has its hot spot where the rain is hardest" {
+  (from, to, hardest) = each((1.0, 3.0, 1.0), (3.0, 1.0, 1.0), (-0.3, 1.7, 0.0))
+  wide = Cell { ..smooth_cell, radius_km: 40.0 }
+  faded = faded_links([radio_link((from, 1.0), (to, 1.0), 0.0)], wide, 300)
+  expect mesh.distance(faded[0], Point { x: hardest, y: 1.0 }) <= 0.001
+}
+
 // Margins on either side of the loss show any error in it, and any shortcut that hides a fade.
 // Returns whether it was raining on the link.
 fn check_both_margins(link: Link, law: PowerLaw, cell: Cell, second: Int) -> Bool {
