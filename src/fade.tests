@@ -111,6 +111,46 @@ test "the same goes for scenes of every scale" (seed: Int) {
   expect wet >= 30
 }
 
+// How far `point` is along the link from its start, in km. It's negative before the start.
+fn Link.km_to(self, point: Point) -> F64 { (point - @from).dot(@to - @from) / @length_km() }
+
+fn Link.at_km(self, km: F64) -> Point { @from.mix(@to, (km / @length_km()).clamp(0.0, 1.0)) }
+
+// The rain at 1,001 places on the link, up to `km` either side of `point`.
+fn Scene.rates_around(self, point: Point, km: F64) -> List<F64> {
+  low = max(@link.km_to(point) - km, 0.0)
+  high = min(@link.km_to(point) + km, @link.length_km())
+  List.filled_by(1001, step => {
+    place = @link.at_km(low + (high - low) * F64(step) / 1000.0)
+    @cell.rate_at(place - @cell.center_at(@second))
+  })
+}
+
+test "in a smooth cell, a hot spot is within a meter of the link's nearest point" (seed: Int) {
+  for number in 0..60 {
+    scene = any_scene(seed, number)
+    smooth = Cell { ..scene.cell, roughness: 0.0 }
+    spot = hot_spot_if_faded(scene.link, smooth, scene.second) else continue
+    nearest = scene.link.at_km(scene.link.km_to(smooth.center_at(scene.second)))
+    expect mesh.distance(spot, nearest) <= 0.001
+  }
+}
+
+test "in any cell, it rains no harder on the link than within a meter of its hot spot" (seed: Int) {
+  for number in 0..60 {
+    scene = any_scene(seed, number)
+    spot = hot_spot_if_faded(scene.link, scene.cell, scene.second) else continue
+    expect mesh.distance(spot, scene.link.at_km(scene.link.km_to(spot))) < 1e-9
+
+    here = scene.rates_around(spot, 0.001).max() else panic("there are rates")
+    rates = scene.rates_around(scene.cell.center_at(scene.second), scene.cell.radius_km).sorted()
+    (softest, hardest) = (rates[0], rates[rates.size - 1])
+
+    // Of two peaks that are almost as high as each other, either will do.
+    expect hardest - here <= 0.01 * (hardest - softest)
+  }
+}
+
 test "a link of almost no length is still measured" {
   expect is_faded(radio_link((0.0, 0.0), (each(1e-160, 1e-20), 0.0), 0.0), smooth_cell, 290)
 }
