@@ -21,6 +21,8 @@
 ## Other rules
 - A loss that equals a link's margin isn't past it. A link recovers in the first second that it's
   within its margin again.
+- A hot spot is placed to within a meter. Very rarely a narrow peak of rain is missed, and the hot
+  spot is at one that's almost as high.
 - A trial has the seconds in which its cell touches the circle around the sites. So a faraway site
   lengthens the trials, and makes more cells miss the rest of the mesh.
 - A seed gives the same cells for the same sites and storms, whatever the links and pairs. A run with

@@ -8,7 +8,7 @@ pairs of routes by their joint outage seconds, and shows the shared areas behind
     tmp/storm-trials examples/harbor.json
     tmp/storm-trials examples/harbor.json --cells 5000 --seed 7 --workers 2 --json
 
-The first run takes about a second, and prints these among its tables:
+The first run takes about two seconds, and prints these among its tables:
 
     2,000 cells, 3,392,309 trial seconds, seed 1
 
@@ -21,7 +21,7 @@ The first run takes about a second, and prints these among its tables:
 
     Shared areas behind the joint outages, in 1 km squares
     Pair     Joint   Share  Center (km)  Nearest site  Links most to blame
-    Bank    19,384  32.42%  2.00, 4.00   Bank          bank-hub + bank-silo
+    Bank    19,409  32.47%  2.00, 4.00   Bank          bank-hub + bank-silo
 
 *Cells* is how many of the cells caused a joint outage. *Overlap* is the share of the better route's
 outage in which the other was down too, so 100% means that the worse route never helped. *Of trials*
@@ -29,7 +29,7 @@ is a share of the time that a cell was over the city, and isn't a yearly availab
 
 `--help` lists the options. The exit code is 1 for a mistake in the study, 2 for a wrong option or a
 file that can't be read, and 3 if the report couldn't be written. On four cores, 2,000 cells over a
-mesh of 1,000 radio links take about 30 seconds.
+mesh of 1,000 radio links take about a minute.
 
 ## The study file
 It's JSON, as in [examples/harbor.json](examples/harbor.json).
@@ -64,11 +64,12 @@ crash.
 Every run checks that it entered as many trials as were asked for, and stops if it didn't.
 
 All that's in the last column is only tested:
-- Whether a link is past its margin, and where, is compared with a plain version that has no
-  shortcuts, on cells of every size and speed. The shortcuts are also tried directly.
+- Whether a link is past its margin is compared with a plain version that has no shortcuts, on cells
+  of every size and speed. The shortcuts are also tried directly, and hot spots are compared with the
+  rain at a thousand places on the link.
 - The whole JSON report is compared with a second-by-second model, on small made-up studies. The
   counts are also compared for 5,000 cells, and for cells that take hours. Both use the program's own
-  cells, which have separate tests.
+  cells and hot spots, which have separate tests.
 - A seed's results are the same for different numbers of workers, in simulated orders and on real
   threads. On Linux, a script checks that the workers really do run at once.
 

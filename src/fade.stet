@@ -1,5 +1,6 @@
 // Which links a rain cell has faded past their margins in one second.
 import ./attenuation { PowerLaw }
+import ./hot_spot { Shower }
 import ./margin { Exposure }
 import ./mesh { Link, LinkId, Point, Radio }
 import ./storm { Cell }
@@ -17,7 +18,7 @@ pub fn faded_links(links: [Link], cell: Cell, second: Int) -> Faded {
 
   var faded = Faded()
   for id, link in links {
-    if hot_spot_if_faded(link, cell, second) is some(hot_spot) { faded[id] = hot_spot }
+    if hot_spot_if_faded(link, cell, second) is some(spot) { faded[id] = spot }
   }
 
   faded
@@ -52,8 +53,11 @@ fn hot_spot_if_faded(link: Link, cell: Cell, second: Int) -> Point? {
   // measuring.
   if wet.most_db(radio.law) <= radio.margin_db { return none }
 
-  loss = measure_loss(link, radio, cell, center, wet)
-  if loss.db > radio.margin_db { loss.hot_spot } else { none }
+  if measure_loss(link, radio, cell, center, wet) > radio.margin_db {
+    Shower { link, cell, center }.hot_spot(wet.first, wet.end, wet.pieces)
+  } else {
+    none
+  }
 }
 
 // The pieces `first..end`, of a link's `pieces` equal ones. It isn't raining on the rest.
@@ -85,28 +89,24 @@ fn wet_stretch(link: Link, cell: Cell, center: Point) -> Stretch? {
   Stretch { first, end, pieces, piece_km: length / F64(pieces), rate_ceiling }
 }
 
-data Loss { db: F64, hot_spot: Point }
-
 // Adds up the loss along the link, taking the rain in the middle of each piece for all of it.
-fn measure_loss(link: Link, radio: Radio, cell: Cell, center: Point, wet: Stretch) -> Loss {
+fn measure_loss(link: Link, radio: Radio, cell: Cell, center: Point, wet: Stretch) -> F64 {
   spec exposure = Exposure { link, law: radio.law, cell, center }
   proved require wet.pieces == exposure.pieces()
   proved require 0 <= wet.first <= wet.pieces and 0 <= wet.end <= wet.pieces
   proved require identical(wet.piece_km, link.length_km() / F64(wet.pieces))
-  claim if is_dry_outside(exposure, wet) { identical(result.db, exposure.db()) }
+  claim if is_dry_outside(exposure, wet) { identical(result, exposure.db()) }
 
   // The pieces on either side of the stretch can be left out of the sum.
   proof margin.dry_pieces_add_nothing(exposure, 0, wet.first)
   proof margin.dry_pieces_add_nothing(exposure, max(wet.first, wet.end), wet.pieces)
-  var loss = Loss { db: 0.0, hot_spot: link.from }, hardest = 0.0
+  var db = 0.0
   for piece in wet.first..wet.end {
-    invariant if is_dry_outside(exposure, wet) { identical(loss.db, exposure.db_before(piece)) }
+    invariant if is_dry_outside(exposure, wet) { identical(db, exposure.db_before(piece)) }
 
     at = link.from.mix(link.to, (F64(piece) + 0.5) / F64(wet.pieces))
-    rate = cell.rate_at(at - center)
-    loss.db += radio.law.db_per_km(rate) * wet.piece_km
-    if rate > hardest { (hardest, loss.hot_spot) = (rate, at) }
+    db += radio.law.db_per_km(cell.rate_at(at - center)) * wet.piece_km
   }
 
-  loss
+  db
 }

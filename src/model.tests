@@ -1,9 +1,12 @@
 // Works out a whole run's findings from SPEC.md and NOTES.md, one second at a time, and makes up
-// studies to try that on. Of the real code, it only uses `draw_cell`.
+// studies to try that on. Of the real code, it only uses `draw_cell`, and the place of a faded
+// link's hot spot.
 import random
+import ./fade
 import ./findings { AreaFinding, CauseFinding, Findings, LinkFinding, PairFinding }
-import ./mesh { Pair, Point }
+import ./mesh { Link, Pair, Point }
 import ./plain
+import ./storm { Cell }
 import ./study { Study }
 
 // One second of one trial, with the hot spot of each link that's past its margin.
@@ -17,7 +20,7 @@ pub fn findings_of(plan: Study, seed: Int, cells: Int) -> Findings {
   for trial in 0..cells {
     cell = plan.storms.draw_cell(plan.city, seed, trial)
     for second in 0..cell.seconds {
-      spots = plan.mesh.links.map(link => plain.hot_spot(link, cell, second))
+      spots = plan.mesh.links.map(link => hot_spot(link, cell, second))
       seconds.push(Second { trial, spots })
     }
   }
@@ -37,6 +40,10 @@ pub fn findings_of(plan: Study, seed: Int, cells: Int) -> Findings {
     pairs: pairs.sorted_by(pair => -pair.joint_cells).sorted_by(pair => -pair.joint_seconds),
     links: links.sorted_by(link => -link.outage_seconds),
   }
+}
+
+fn hot_spot(link: Link, cell: Cell, second: Int) -> Point? {
+  if plain.is_faded(link, cell, second) { fade.faded_links([link], cell, second)[0] } else { none }
 }
 
 fn pair_finding(plan: Study, pair: Pair, seconds: [Second]) -> PairFinding {

@@ -4,22 +4,19 @@ import ./attenuation { PowerLaw }
 import ./mesh { Link, Point }
 import ./storm { Cell }
 
-pub data Loss { db: F64, hot_spot: Point }
-
 // Measures every piece of the link.
-pub fn loss(link: Link, law: PowerLaw, cell: Cell, second: Int) -> Loss {
+pub fn loss(link: Link, law: PowerLaw, cell: Cell, second: Int) -> F64 {
   center = cell.start + cell.km_per_second.scale(F64(second))
   length = (link.from - link.to).length()
   pieces = (length / cell.radius_km * 16.0).ceil().to_int() else panic("the length isn't finite")
-  var total = Loss { db: 0.0, hot_spot: link.from }, hardest = 0.0
+  var db = 0.0
   for piece in 0..pieces {
     at = link.from.mix(link.to, (F64(piece) + 0.5) / F64(pieces))
     rate = rain_rate(cell, at - center)
-    total.db += law.k * rate.pow(law.alpha) * (length / F64(pieces))
-    if rate > hardest { (hardest, total.hot_spot) = (rate, at) }
+    db += law.k * rate.pow(law.alpha) * (length / F64(pieces))
   }
 
-  total
+  db
 }
 
 fn rain_rate(cell: Cell, offset: Point) -> F64 {
@@ -29,9 +26,7 @@ fn rain_rate(cell: Cell, offset: Point) -> F64 {
   cell.core_mm_per_h * depth * depth * (1.0 + cell.roughness * noise)
 }
 
-// Returns none unless the link is past its margin.
-pub fn hot_spot(link: Link, cell: Cell, second: Int) -> Point? {
-  :radio(radio) = link.medium else return none
-  measured = loss(link, radio.law, cell, second)
-  if measured.db > radio.margin_db { measured.hot_spot } else { none }
+pub fn is_faded(link: Link, cell: Cell, second: Int) -> Bool {
+  :radio(radio) = link.medium else return false
+  loss(link, radio.law, cell, second) > radio.margin_db
 }

@@ -29,7 +29,7 @@ fn count_plainly(plan: Study, seed: Int, cells: Int) -> Counts {
     var hit = Set<Int>()
     for second in 0..cell.seconds {
       counts.seconds += 1
-      down = plan.mesh.links.map(link => plain.hot_spot(link, cell, second) is not none)
+      down = plan.mesh.links.map(link => plain.is_faded(link, cell, second))
       for link, is_down in down { counts.links[link] += Int(is_down) }
       for at, pair in plan.mesh.pairs {
         primary = pair.primary.any(link => down[link])

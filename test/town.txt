@@ -15,8 +15,8 @@ Pair    Joint   Share  Center (km)  Nearest site  Links most to blame
 shared     12  38.71%  0.00, 0.50   North         wn + wn
 shared     10  32.26%  0.50, 0.00   East          ne + se
 shared      9  29.03%  1 other
-square     13  61.90%  0.50, 0.00   East          ne + se
-square      8  38.10%  0.00, 0.00   North         wn + se
+square     12  57.14%  0.50, 0.00   East          ne + se
+square      9  42.86%  0.00, 0.00   North         wn + se
 
 Outage seconds by link, worst first
 Link  Outage  Of trials
