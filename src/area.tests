@@ -11,6 +11,11 @@ test "a square has its west and south edges, on both sides of the origin" {
   expect grid.center_of(Square { column: -1, row: 3 }) == Point { x: -2.0, y: 6.0 }
 }
 
+test "a square has its west and south edges when its side isn't a whole number" {
+  fine = Grid { side_km: 0.2 }
+  expect fine.square_of(Point { x: 0.3, y: 0.7 }) == Square { column: 2, row: 4 }
+}
+
 test "the cause lies midway between the nearest hot spots" {
   faded = faded_at([(0, 2.0, 0.0), (1, -20.0, 0.0), (2, 20.0, 0.0), (3, 6.0, -4.0), (9, 2.0, 0.0)])
   expect find_cause(pair, faded, grid)

@@ -1,4 +1,4 @@
-import ./mesh { LinkId, Point }
+import ./mesh { LinkId, Mesh, Point, Site }
 import ./samples
 import ./trial { Spell }
 
@@ -55,6 +55,14 @@ test "an area adds up its causes" {
     AreaFinding { x_km: 0.5, y_km: 0.0, nearest_site: "East", joint_seconds: 7, causes: east },
     AreaFinding { x_km: 0.0, y_km: 0.5, nearest_site: "North", joint_seconds: 5, causes: north },
   ]
+}
+
+test "an area that's midway between two sites is named for the first" {
+  plan = study.parse(samples.town)
+  sites = [("west", 0.2), ("east", 0.4)].map(((name, x)) => Site { name, at: Point { x, y: 0.0 } })
+  street = Study { ..plan, mesh: Mesh { ..plan.mesh, sites }, grid: Grid { side_km: 0.1 } }
+  found = describe_area(street, Square { column: 3, row: 0 }, [])
+  expect (found.nearest_site, found.x_km) == ("west", 0.3)
 }
 
 test "ties come out the same in whatever order they were found" {
