@@ -82,3 +82,38 @@ test "areas that tie go from west to east, and then from south to north" {
   expect found.pairs[0].areas.map(square => (square.x_km, square.y_km))
     == [(-0.5, -0.5), (-0.5, 0.5), (0.0, 0.0), (0.5, -1.0), (0.5, -0.5)]
 }
+
+// A place on a street plan, in blocks. There are few, so that edges and ties are common.
+type Blocks = Int where -4 <= it <= 4
+type Corner = (Blocks, Blocks)
+type Meters = Int where 5 <= it <= 2000
+type Squares = Int where -4000 <= it <= 4000
+
+data Layout { sites: [Corner; 4], spots: [Corner; 4] }
+
+// The area of one second in which the links of the pair "square" have their hot spots at `spots`.
+// A square is two blocks wide, and the whole layout is moved `shift` squares northeast.
+fn Layout.area(self, block: Meters, shift: Squares) -> AreaFinding {
+  town = study.parse(samples.town)
+  sites = List.filled_by(4, at => Site { name: "{at}", at: place(@sites[at], block, shift) })
+  grid = Grid { side_km: km_of(2, block) }
+  plan = Study { ..town, mesh: Mesh { ..town.mesh, sites }, grid }
+  faded = Map.of_pairs(List.filled_by(4, link => (LinkId(link), place(@spots[link], block, shift))))
+  totals = Tally.of_trial(plan.mesh, grid, [Spell { start: 0, end: 1, faded }])
+  describe_pair(plan, totals.pairs[1]).areas[0]
+}
+
+fn place(corner: Corner, block: Meters, shift: Squares) -> Point {
+  Point { x: km_of(corner.0 + 2 * shift, block), y: km_of(corner.1 + 2 * shift, block) }
+}
+
+// This is the float that a study gets by writing the distance as a decimal.
+fn km_of(blocks: Int, block: Meters) -> F64 { F64(blocks * block) / 1000.0 }
+
+test "a layout has the same area at any scale" (layout: Layout, block: Meters, shift: Squares) {
+  // Floats hold whole kilometers exactly, so no rounding decides this one.
+  exact = layout.area(1000, 0)
+  x_km = km_of((exact.x_km.to_int() else panic("it's whole")) + 2 * shift, block)
+  y_km = km_of((exact.y_km.to_int() else panic("it's whole")) + 2 * shift, block)
+  expect layout.area(block, shift) == AreaFinding { ..exact, x_km, y_km }
+}
