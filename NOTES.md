@@ -37,6 +37,9 @@
   1,000 km/h, core rates up to 10,000 mm/h, headings within 360 degrees of north, a billion cells and
   256 workers.
 - The grid has a square centered on the origin, and a square includes its west and south edges.
+- Edges and ties between places are settled to the nearest millimeter.
+- If several hot spots are equally near each other, the link that comes first on the primary route is
+  blamed, with the first such link on the backup route.
 - Pairs that tie on seconds and cells, and links that tie on seconds, stay in the study's order.
   Areas that tie go from west to east, and then from south to north.
 - An area's causes that tie go by the study's order of their primary links, and then of their backup

@@ -1,6 +1,6 @@
 // Works out where in the city a joint outage happened.
 import ./fade { Faded }
-import ./mesh { LinkId, Pair, Point }
+import ./mesh { LinkId, Pair, Point, mm_per_km, whole_mm }
 
 pub type SideKm = F64 where 0.01 <= it <= 1000.0, "must be 0.01 to 1000"
 
@@ -13,12 +13,15 @@ pub fn Grid.square_of(self, point: Point) -> Square {
 }
 
 fn Grid.index_of(self, km: F64) -> Int {
-  (km / @side_km + 0.5).floor().to_int() else panic("a hot spot lies between sites, in bounds")
+  (whole_mm(km) / whole_mm(@side_km) + 0.5).floor().to_int()
+    else panic("a hot spot lies between sites, in bounds")
 }
 
 pub fn Grid.center_of(self, square: Square) -> Point {
-  Point { x: F64(square.column), y: F64(square.row) }.scale(@side_km)
+  Point { x: @km_of(square.column), y: @km_of(square.row) }
 }
+
+fn Grid.km_of(self, index: Int) -> F64 { F64(index) * whole_mm(@side_km) / mm_per_km }
 
 // A faded link from each route, and the square that lies midway between their hot spots.
 pub data Cause { square: Square, primary_link: LinkId, backup_link: LinkId }
@@ -46,15 +49,15 @@ pub fn find_cause(pair: Pair, faded: Faded, grid: Grid) -> Cause? {
 
   claim every link in pair.primary { is_no_farther(result, link, pair.backup, faded) }
 
-  var nearest: Cause? = none, nearest_km = 0.0
+  var nearest: Cause? = none, nearest_mm = 0.0
   for at, primary_link in pair.primary {
-    // `nearest_km` is the gap of the best cause so far, which no pair of links has beaten yet.
-    invariant if nearest is some(cause) { identical(nearest_km, gap_km(cause, faded)) }
+    // `nearest_mm` is the gap of the best cause so far, which no pair of links has beaten yet.
+    invariant if nearest is some(cause) { identical(nearest_mm, gap_mm(cause, faded)) }
     invariant every link in pair.primary[..at] { is_no_farther(nearest, link, pair.backup, faded) }
 
     primary_spot = faded.get(primary_link) else continue
     for done, backup_link in pair.backup {
-      invariant if nearest is some(cause) { identical(nearest_km, gap_km(cause, faded)) }
+      invariant if nearest is some(cause) { identical(nearest_mm, gap_mm(cause, faded)) }
       invariant every link in pair.primary[..at] {
         is_no_farther(nearest, link, pair.backup, faded)
       }
@@ -62,10 +65,10 @@ pub fn find_cause(pair: Pair, faded: Faded, grid: Grid) -> Cause? {
       invariant is_no_farther(nearest, primary_link, pair.backup[..done], faded)
 
       backup_spot = faded.get(backup_link) else continue
-      km = mesh.distance(primary_spot, backup_spot)
-      if nearest is none or km < nearest_km {
+      mm = mesh.distance_mm(primary_spot, backup_spot)
+      if nearest is none or mm < nearest_mm {
         square = grid.square_of(primary_spot.mix(backup_spot, 0.5))
-        (nearest, nearest_km) = (Cause { square, primary_link, backup_link }, km)
+        (nearest, nearest_mm) = (Cause { square, primary_link, backup_link }, mm)
       }
     }
   }
@@ -77,13 +80,14 @@ pub fn find_cause(pair: Pair, faded: Faded, grid: Grid) -> Cause? {
 spec fn is_no_farther(found: Cause?, link: LinkId, others: [LinkId], faded: Faded) -> Bool {
   every other in others {
     if faded.has(link) and faded.has(other) {
-      found is some(cause) and not (mesh.distance(faded[link], faded[other]) < gap_km(cause, faded))
+      found is some(cause)
+        and not (mesh.distance_mm(faded[link], faded[other]) < gap_mm(cause, faded))
     }
   }
 }
 
-spec fn gap_km(cause: Cause, faded: Faded) -> F64 {
+spec fn gap_mm(cause: Cause, faded: Faded) -> F64 {
   one = faded.get(cause.primary_link) else return F64.infinity()
   other = faded.get(cause.backup_link) else return F64.infinity()
-  mesh.distance(one, other)
+  mesh.distance_mm(one, other)
 }

@@ -210,8 +210,8 @@ fn describe_area(plan: Study, square: Square, charges: [Charge]) -> AreaFinding 
   claim result.joint_seconds == charges.sum(charge => charge.value)
 
   center = plan.grid.center_of(square)
-  nearest =
-    plan.mesh.sites.min_by(site => mesh.distance(site.at, center)) else panic("a study has a site")
+  nearest = plan.mesh.sites.min_by(site => mesh.distance_mm(site.at, center))
+    else panic("a study has a site")
 
   AreaFinding {
     x_km: center.x,

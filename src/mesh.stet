@@ -21,6 +21,16 @@ pub data Mesh { sites: List<Site>, links: List<Link>, pairs: List<Pair> }
 
 pub fn distance(a: Point, b: Point) -> F64 { (a - b).length() }
 
+// A float can't hold a decimal such as 0.3 km exactly, but it can hold its whole millimeters. So
+// use those wherever an edge or a tie decides something.
+pub const mm_per_km = 1_000_000.0
+
+pub fn whole_mm(km: F64) -> F64 { (km * mm_per_km).round() }
+
+pub fn distance_mm(a: Point, b: Point) -> F64 {
+  Point { x: whole_mm(a.x) - whole_mm(b.x), y: whole_mm(a.y) - whole_mm(b.y) }.length()
+}
+
 pub fn Link.length_km(self) -> F64 { distance(@from, @to) }
 
 pub fn Mesh.link_name(self, id: LinkId) -> Text { @links[id].name }

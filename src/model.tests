@@ -70,7 +70,7 @@ fn pair_finding(plan: Study, pair: Pair, seconds: [Second]) -> PairFinding {
 }
 
 fn joint_in(second: Second, pair: Pair, side_km: F64) -> Joint? {
-  var candidates = List<(F64, Joint)>()
+  var candidates = List<(Int, Joint)>()
   for primary in pair.primary {
     for backup in pair.backup {
       one = second.spots[primary] else continue
@@ -78,20 +78,27 @@ fn joint_in(second: Second, pair: Pair, side_km: F64) -> Joint? {
       middle = one.mix(other, 0.5)
       (column, row) = (square_number(middle.x, side_km), square_number(middle.y, side_km))
       joint = Joint { trial: second.trial, column, row, primary, backup }
-      candidates.push(((one - other).length(), joint))
+      candidates.push((squared_gap(one, other), joint))
     }
   }
 
   (try candidates.sorted_by(candidate => candidate.0).first()).1
 }
 
+fn mm(km: F64) -> Int { (km * 1e6).round().to_int() else panic("a place is finite") }
+
+fn squared_gap(one: Point, other: Point) -> Int {
+  (mm(one.x) - mm(other.x)).pow(2) + (mm(one.y) - mm(other.y)).pow(2)
+}
+
 fn square_number(km: F64, side_km: F64) -> Int {
-  (km / side_km + 0.5).floor().to_int() else panic("a hot spot is finite")
+  (2 * mm(km) + mm(side_km)).floor_div(2 * mm(side_km))
 }
 
 // The joints are all in one square.
 fn area_finding(plan: Study, joints: [Joint]) -> AreaFinding {
-  center = Point { x: F64(joints[0].column), y: F64(joints[0].row) }.scale(plan.grid.side_km)
+  side = mm(plan.grid.side_km)
+  center = Point { x: F64(joints[0].column * side) / 1e6, y: F64(joints[0].row * side) / 1e6 }
   blamed = joints.map(joint => (joint.primary, joint.backup))
   causes = Set.of(blamed).keys().sorted().map(links => CauseFinding {
     primary_link: plan.mesh.links[links.0].name,
@@ -102,7 +109,7 @@ fn area_finding(plan: Study, joints: [Joint]) -> AreaFinding {
   AreaFinding {
     x_km: center.x,
     y_km: center.y,
-    nearest_site: plan.mesh.sites.sorted_by(site => (site.at - center).length())[0].name,
+    nearest_site: plan.mesh.sites.sorted_by(site => squared_gap(site.at, center))[0].name,
     joint_seconds: joints.size,
     causes: causes.sorted_by(cause => -cause.joint_seconds),
   }
