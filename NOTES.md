@@ -8,6 +8,11 @@
   may state a margin, but rain costs it 0 dB, so it never goes down.
 - **Does "fails most often" mean seconds or storms?** Pairs are ranked by joint outage seconds. The
   number of cells that caused them is shown too, and breaks ties.
+- **Must a pair's two routes have the same ends?** Here they needn't, so that a customer can be served
+  from two hubs. But then a route that stops short, or is another customer's, is accepted too, and
+  can look safer than the real one. REVIEWS.md has examples.
+- **Should a faraway site on fiber draw cells away from the city?** Here it does, since cells are aimed
+  at every site. The figures then rest on far fewer storms, and the run can take longer.
 
 ## Rules that must always hold
 1. A pair's joint outage seconds never exceed either route's own outage seconds.
@@ -23,12 +28,10 @@
   within its margin again.
 - A hot spot is placed to within a meter. Very rarely a narrow peak of rain is missed, and the hot
   spot is at one that's almost as high.
-- A trial has the seconds in which its cell touches the circle around the sites. So a faraway site
-  lengthens the trials, and makes more cells miss the rest of the mesh.
+- A trial has the seconds in which its cell touches the circle around the sites.
 - A seed gives the same cells for the same sites and storms, whatever the links and pairs. A run with
   more cells begins with the same ones.
-- Each link of a route has to go on from the one before, in either direction. A pair's two routes
-  needn't have the same ends.
+- Each link of a route has to go on from the one before, in either direction.
 - A pair may have a link on both routes. The report says so, and that link's outages are joint ones.
 - A study is refused if it has an unknown field, a blank or repeated name, a radio link whose ends
   are in the same place, or a fiber link with a frequency or a polarization.

@@ -7,7 +7,7 @@ the report piped back in; a closed output; the extreme seed, rain, speed and rad
 example moved 19,000 km, and with every list and link reversed; and two minutes of generated and
 damaged input. Outage seconds are within 0.2% of those from pieces 64 times shorter.
 
-### Bugs
+### Bugs, all since fixed
 1. **The wrong area is blamed when the links are short beside the cells.** Take examples/harbor.json
    with `radius_km` of 40 to 60 and `--cells 300`. NOTES.md puts a hot spot where the rain on the link
    is hardest, and looking along the links closely gives Bank four areas, led by (3, 3) with 31%. The
