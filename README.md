@@ -48,22 +48,37 @@ that falls from the core rate to nothing at its edge, and Perlin noise moves tha
 most the fraction `roughness`. A radio link's fade is the ITU-R P.838-3 loss added up along its path.
 
 ## How sure it is
-The proofs follow a run in stages. Each says what holds if its stage finishes, and none rules out a
-crash.
+These are proved, for any run that finishes. No proof rules out a crash.
 
-| Stage | Proved | Where the proof stops |
-|-|-|-|
-| The study | If it's accepted, each link has the ends, radio and margin that its entry gives, and each route has the links that it names | Reading the JSON, and which studies are refused |
-| The cells | A cell's radius, core rate, speed, heading and noise seed are drawn from the random stream of the whole seed and the trial's number | Where it starts, how long it lasts, how hard it rains inside, and that the draws are even and within their spreads |
-| Fades | A link is faded in a second exactly when its loss, added up over its whole length, is past its margin | This assumes that two shortcuts are safe: there's no loss outside the stretch under the cell, and no more than a quick ceiling inside it. The link's length, its P.838-3 coefficients and its hot spot aren't proved |
-| A trial | Each second is counted once. A route is down exactly when one of its links is faded, and a joint outage is counted exactly when both routes are down in the same second | |
-| The workers | As many are started as were asked for. Each trial's number is handed out once, and the worker that gets it records that trial's own cell, once. The shared tally's seconds for each link, route and pair are the sum of what was recorded, in any order | The prover can't follow the tally from one thread to another. So these parts are proved, but not the sentence that they add up to: that the totals are those of every trial, once each, for any number of workers |
-| The tally | A pair's joint seconds never exceed either route's own, and no link is down for longer than the trials lasted. Each joint second is charged to one cause: the faded link from each route whose hot spots are nearest each other | Which square holds the point midway between them |
-| The findings | Every link and pair is listed with its own seconds under its own name, worst first. A pair's areas add up to its joint seconds, and each has what was charged to its square. Areas go worst first, then west to east, then south to north | The causes listed in an area, its center and nearest site, the shared links, the order of other ties, and printing as text or JSON |
+- **The study.** Each link has the ends, radio and margin that you gave it, and each route has the
+  links that you named.
+- **The cells.** A cell's size, core rate, speed and heading come from the seed and the trial's
+  number.
+- **Fades.** A link is faded exactly when its loss is past its margin. This assumes that two shortcuts
+  are safe, which skip the link where it's dry and when the rain is plainly too light.
+- **Outages.** Each second of a trial is counted once. A route is down exactly when one of its links
+  is faded, and a joint outage is counted exactly when both routes are down in the same second. So a
+  pair's joint seconds never exceed either route's own.
+- **The workers.** Each trial is handed out once, and the worker that gets it adds its seconds to the
+  totals once. The order in which they do that changes no count of seconds.
+- **Blame.** Each joint second is charged to one faded link from each route. They're the two whose
+  hot spots, where the rain on them is hardest, are nearest each other.
+- **The ranking.** Every link and pair is listed with its own seconds, worst first. A pair's areas are
+  worst first too, and add up to its joint seconds.
 
-Every run checks that it entered as many trials as were asked for, and stops if it didn't.
+These are only tested:
 
-All that's in the last column is only tested:
+- That the totals hold every trial once, so that a seed gives the same report for any number of
+  workers. The proofs cover each worker's steps, but can't follow the totals from one thread to
+  another. Every run also checks that it counted as many trials as you asked for, and stops if not.
+- Reading the study's file, refusing a bad one, and passing on its `storms` and `area_km`.
+- The physics and the geometry: that cells keep to your storm parameters, their tracks and their rain,
+  a link's length and loss per kilometer, and the two shortcuts.
+- Where an outage happened: the hot spots, the square between them and its nearest site.
+- The rest of the report: the links listed for an area, shared links, most ties, and the printing.
+
+The main tests are these:
+
 - Whether a link is past its margin is compared with a plain version that has no shortcuts, on cells
   of every size and speed. The shortcuts are also tried directly, and hot spots are compared with the
   rain at a thousand places on the link.
@@ -71,6 +86,6 @@ All that's in the last column is only tested:
   counts are also compared for 5,000 cells, and for cells that take hours. Both use the program's own
   cells and hot spots, which have separate tests.
 - A seed's results are the same for different numbers of workers, in simulated orders and on real
-  threads. On Linux, a script checks that the workers really do run at once.
+  threads. On Linux, a script checks that the workers really do run at once, on large studies too.
 
 The P.838-3 coefficients haven't been compared with a published copy, nor the model with real rain.
