@@ -1,13 +1,6 @@
 # Notes
 
 ## Open questions
-- **What is a "shared area"?** The spec doesn't say. Here it's a square of a grid over the city. In a
-  joint outage second, each faded link has a hot spot, where the rain on it is hardest. The second is
-  charged to the one square that lies midway between the two routes' nearest hot spots.
-- **Can rain fade a fiber link?** The spec gives margins to "radio and fiber links". Here a fiber link
-  may state a margin, but rain costs it 0 dB, so it never goes down.
-- **Does "fails most often" mean seconds or storms?** Pairs are ranked by joint outage seconds. The
-  number of cells that caused them is shown too, and breaks ties.
 - **Must a pair's two routes have the same ends?** Here they needn't, so that a customer can be served
   from two hubs. But then a route that stops short, or is another customer's, is accepted too, and
   can look safer than the real one. REVIEWS.md has examples.
@@ -24,6 +17,11 @@
 6. Every joint outage second is charged to exactly one shared area.
 
 ## Other rules
+- A shared area is a square of a grid over the city. In a joint outage second, each faded link has a
+  hot spot, where the rain on it is hardest. The second is charged to the one square that lies midway
+  between the two routes' nearest hot spots.
+- Rain never fades a fiber link. It may state a margin, but never goes down.
+- Pairs are ranked by joint outage seconds. The number of cells that caused them breaks ties.
 - A loss that equals a link's margin isn't past it. A link recovers in the first second that it's
   within its margin again.
 - A hot spot is placed to within a meter. Very rarely a narrow peak of rain is missed, and the hot
