@@ -3,7 +3,7 @@ import json
 import random
 import server/scenarios { CommandResult, run_command, start_command, write_file }
 import ./model
-import ./samples
+import ./samples { adding, clinic }
 
 fn with_tool(scene: fn()) {
   scenarios.run(main, autostart: false, () => {
@@ -82,6 +82,67 @@ test "a mistake in the study exits with 1, and a missing one with 2" with scenar
       == CommandResult { exit_code: 2, stderr: "storm-trials: \"x\": no such file or folder\n" }
   })
 }
+
+const harbor: Str = embed "../examples/harbor.json"
+
+fn run_study(source: Str) -> CommandResult {
+  write_file("study.json", source)
+  run_command("study.json --cells 12 --seed 1")
+}
+
+fn refusal(pair: Str, primary: (Str, Str), backup: (Str, Str)) -> CommandResult {
+  stderr = "storm-trials: study.json: the routes of \"{pair}\" must join the same two different "
+    + "sites, but the primary runs from \"{primary.0}\" to \"{primary.1}\" "
+    + "and the backup from \"{backup.0}\" to \"{backup.1}\"\n"
+  CommandResult { exit_code: 1, stderr }
+}
+
+test "a route that stops short is refused" with scenarios {
+  with_tool(() => {
+    expect run_study(clinic.replace(`["hubs", "to-west"]`, `["to-west"]`))
+      == refusal("Surgery", ("Clinic", "East"), ("West", "Clinic"))
+    expect run_study(harbor.replace(`["campus-ridge", "ridge-exchange"]`, `["campus-ridge"]`))
+      == refusal("Campus", ("Campus", "Exchange"), ("Campus", "Ridge Mast"))
+  })
+}
+
+test "another customer's route is refused" with scenarios {
+  var school = adding(clinic, "sites", [
+    `{"name": "School", "x_km": 1, "y_km": 3}`,
+    `{"name": "Mast", "x_km": 3, "y_km": 3}`,
+  ])
+
+  school = adding(school, "links", [
+    `{"name": "school-mast", "from": "School", "to": "Mast", "kind": "radio", "ghz": 38, "margin_db": 25}`,
+  ])
+
+  school = adding(school, "pairs", [
+    `{"name": "Pharmacy", "primary": ["to-east"], "backup": ["school-mast"]}`,
+  ])
+
+  with_tool(() => {
+    expect run_study(school) == refusal("Pharmacy", ("Clinic", "East"), ("School", "Mast"))
+    expect run_study(harbor.replace(`["bank-silo", "exchange-silo"]`, `["port-stadium"]`))
+      == refusal("Bank", ("Bank", "Exchange"), ("Port", "Stadium"))
+  })
+}
+
+test "routes that end where they began are refused" with scenarios {
+  rings = clinic
+    .replace(`["to-east"]`, `["to-east", "hubs", "to-west"]`)
+    .replace(`["hubs", "to-west"]`, `["to-west", "hubs", "to-east"]`)
+  with_tool(() => {
+    expect run_study(rings) == refusal("Surgery", ("Clinic", "Clinic"), ("Clinic", "Clinic"))
+  })
+}
+
+test "a customer can be served from two hubs that are joined by fiber" with scenarios {
+  with_tool(() => {
+    expect run_study(clinic) == CommandResult { stdout: clinic_report }
+  })
+}
+
+const clinic_report: Str = embed "../test/clinic.txt"
 
 test "an option that's out of range exits with 2" with scenarios {
   option =

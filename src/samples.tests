@@ -33,3 +33,14 @@ pub fn figures(totals: Tally) -> (Int, Int, List<Int>, List<PairTally>) {
 // A small town with quick cells, so that a trial is cheap. "square" goes around both sides of the
 // town, "shared" has a link on both routes, and "safe" has a route that's all fiber.
 pub const town: [u8] = embed "../test/town.json"
+
+// A customer who's served by radio from two hubs, which are joined by fiber.
+pub const clinic: Str = embed "../test/clinic.json"
+
+// Adds entries to the end of a study's "sites", "links" or "pairs". The list has to close on a line
+// of its own.
+pub fn adding(source: Str, list: Str, entries: [Text]) -> Text {
+  (before, some(rest)) = source.cut_text("\"{list}\": [") else panic("the study has that list")
+  (old_entries, some(after)) = rest.cut_text("\n  ]") else panic("the list closes")
+  "{before}\"{list}\": [{old_entries}, {entries.join(", ")}\n  ]{after}"
+}
