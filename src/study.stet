@@ -68,6 +68,11 @@ fn build_mesh(file: StudyFile) -> Mesh {
     }
   }
 
+  // No route stops short of its partner, or belongs to another customer.
+  claim if succeeds {
+    every pair in result.pairs { do_routes_meet(pair, file.links) }
+  }
+
   site_ids = index_names("sites", file.sites.map(site => site.name))
   link_ids = index_names("links", file.links.map(link => link.name))
   _ = index_names("pairs", file.pairs.map(pair => pair.name))
@@ -110,6 +115,23 @@ spec fn LinkEntry.has_medium(self, medium: Medium) -> Bool {
 spec fn are_named(route: [LinkId], names: [Text], links: [LinkEntry]) -> Bool {
   route.size == names.size
     and every at, id in route { id < links.size and links[id].name == names[at] }
+}
+
+// Both routes run between the same two different sites, and the backup may run either way.
+spec fn do_routes_meet(pair: Pair, links: [LinkEntry]) -> Bool {
+  any start: Text {
+    leads_to(pair.primary, start, links) is some(end)
+      and start != end
+      and (leads_to(pair.backup, start, links) == end or leads_to(pair.backup, end, links) == start)
+  }
+}
+
+// The site that you get to by following the route from `start`, or none if it can't be followed.
+spec fn leads_to(route: [LinkId], start: Text, links: [LinkEntry]) -> Text? {
+  id = route.last() else return start
+  site = try leads_to(route[..route.size - 1], start, links)
+  link = try links.get(id)
+  if site == link.from { link.to } else if site == link.to { link.from } else { none }
 }
 
 // Returns each name's position in the list.
