@@ -1,9 +1,6 @@
 # Notes
 
 ## Open questions
-- **Must a pair's two routes have the same ends?** Here they needn't, so that a customer can be served
-  from two hubs. But then a route that stops short, or is another customer's, is accepted too, and
-  can look safer than the real one. REVIEWS.md has examples.
 - **Should a faraway site on fiber draw cells away from the city?** Here it does, since cells are aimed
   at every site. The figures then rest on far fewer storms, and the run can take longer.
 
@@ -15,6 +12,7 @@
 4. Results for a given seed are the same whatever the number of workers.
 5. Every trial second is counted exactly once.
 6. Every joint outage second is charged to exactly one shared area.
+7. In every study that's accepted, each pair's two routes join the same two different sites.
 
 ## Other rules
 - A shared area is a square of a grid over the city. In a joint outage second, each faded link has a
@@ -29,7 +27,12 @@
 - A trial has the seconds in which its cell touches the circle around the sites.
 - A seed gives the same cells for the same sites and storms, whatever the links and pairs. A run with
   more cells begins with the same ones.
-- Each link of a route has to go on from the one before, in either direction.
+- Each link of a route has to go on from the one before, in either direction. A route may pass
+  through a site twice.
+- Sites go by name, so routes that end at two sites in one place don't meet.
+- If routes don't meet, or one ends where it began, the message names the first such pair and the
+  ends of both its routes. Pairs are checked one at a time, so an earlier pair's mistake of any kind
+  is reported first.
 - A pair may have a link on both routes. The report says so, and that link's outages are joint ones.
 - A study is refused if it has an unknown field, a blank or repeated name, a radio link whose ends
   are in the same place, or a fiber link with a frequency or a polarization.

@@ -42,6 +42,10 @@ It's JSON, as in [examples/harbor.json](examples/harbor.json).
 | `storms` | `radius_km`, `core_mm_per_h`, `speed_km_per_h` and `heading_degrees` each have a `min` and a `max`, between which a cell draws evenly. A heading of 90 goes east, and by default cells go any way. `roughness` is 0 to 1, or 0.5 by default |
 | `area_km` | The side of a shared area's square, 1 by default |
 
+A pair's two routes must run between the same two different sites, or the study is refused. Either
+may be listed from either end. If a customer is served from two hubs, put a fiber link between the
+hubs and add it to one route, as in [test/clinic.json](test/clinic.json).
+
 ## The model
 In each trial one cell crosses, in a straight line, a circle that holds every site. Its rain is a dome
 that falls from the core rate to nothing at its edge, and Perlin noise moves that up or down by at
@@ -51,7 +55,8 @@ most the fraction `roughness`. A radio link's fade is the ITU-R P.838-3 loss add
 These are proved, for any run that finishes. No proof rules out a crash.
 
 - **The study.** Each link has the ends, radio and margin that you gave it, and each route has the
-  links that you named.
+  links that you named. In a study that's accepted, each pair's routes join the same two different
+  sites.
 - **The cells.** A cell's size, core rate, speed and heading come from the seed and the trial's
   number.
 - **Fades.** A link is faded exactly when its loss is past its margin. This assumes that two shortcuts
@@ -71,7 +76,8 @@ These are only tested:
 - That the totals hold every trial once, so that a seed gives the same report for any number of
   workers. The proofs cover each worker's steps, but can't follow the totals from one thread to
   another. Every run also checks that it counted as many trials as you asked for, and stops if not.
-- Reading the study's file, refusing a bad one, and passing on its `storms` and `area_km`.
+- Reading the study's file, accepting a good one, refusing one for any other mistake, and passing
+  on its `storms` and `area_km`.
 - The physics and the geometry: that cells keep to your storm parameters, their tracks and their rain,
   a link's length and loss per kilometer, and the two shortcuts.
 - Where an outage happened: the hot spots, the square between them and its nearest site.

@@ -133,8 +133,10 @@ pub fn any_study(edit rng: random.Rng) -> Text {
   }
 
   for name in ["d", "a", "c", "b"] {
-    routes = "\"primary\": [{any_route(edit rng)}], \"backup\": [{any_route(edit rng)}]"
-    pairs.push("\{\"name\": \"{name}\", {routes}}")
+    start = rng.below(site_count)
+    end = any_other_site(edit rng, start)
+    (primary, backup) = (any_route(edit rng, start, end), any_route(edit rng, start, end))
+    pairs.push("\{\"name\": \"{name}\", \"primary\": [{primary}], \"backup\": [{backup}]}")
   }
 
   rng.shuffle(edit sites)
@@ -154,13 +156,20 @@ pub fn any_study(edit rng: random.Rng) -> Text {
 
 fn link_name(one: Int, other: Int) -> Text { "{min(one, other)}-{max(one, other)}" }
 
-fn any_route(edit rng: random.Rng) -> Text {
-  var site = rng.below(site_count), names = List<Text>()
-  for _ in 0..rng.between(1, 6) {
-    next = (site + rng.between(1, site_count - 1)) % site_count
+fn any_other_site(edit rng: random.Rng, site: Int) -> Int {
+  (site + rng.between(1, site_count - 1)) % site_count
+}
+
+// It may be listed from either end.
+fn any_route(edit rng: random.Rng, start: Int, end: Int) -> Text {
+  var site = start, names = List<Text>()
+  for _ in 0..rng.between(0, 5) {
+    next = any_other_site(edit rng, site)
     names.push("\"{link_name(site, next)}\"")
     site = next
   }
 
+  if site != end { names.push("\"{link_name(site, end)}\"") }
+  if rng.chance(0.5) { names.reverse() }
   names.join(", ")
 }

@@ -71,9 +71,19 @@ test problem_with {
 }
 
 test "a route's links run either way, but each goes on from the last" {
-  expect problem_with(`["ab", "cb"]`, each(`["cb", "ab"]`, `["ac", "ab", "cb"]`)) == "nothing"
+  expect problem_with(`["ab", "cb"]`, each(`["cb", "ab"]`, `["ac", "ab", "cb", "ac"]`)) == "nothing"
   expect problem_with(`["ab", "cb"]`, `["ab", "cb", "ab"]`)
     == `the primary route of "clinic": "ab" doesn't go on from the link before it`
+}
+
+test "the message has the ends of both routes, whichever is at fault" {
+  rule = `the routes of "clinic" must join the same two different sites`
+  expect problem_with(`["ab", "cb"]`, `["ac", "ab", "cb"]`)
+    == rule + `, but the primary runs from "C" to "C" and the backup from "A" to "C"`
+  expect problem_with(`["ac"]`, `["ac", "ac"]`)
+    == rule + `, but the primary runs from "A" to "C" and the backup from "A" to "A"`
+  expect problem_with(`["ac"]`, `["cb", "ac"]`)
+    == rule + `, but the primary runs from "A" to "C" and the backup from "B" to "A"`
 }
 
 // There are few, so that routes often meet, double back and share links. All are in one place.
