@@ -144,6 +144,107 @@ test "a customer can be served from two hubs that are joined by fiber" with scen
 
 const clinic_report: Str = embed "../test/clinic.txt"
 
+// The clinic's routes go on by fiber to a data center that's 400 km away.
+fn long_haul() -> Text {
+  with_sites = adding(clinic, "sites", [
+    `{"name": "Data Center", "x_km": 400, "y_km": 0}`,
+    `{"name": "Cabinet", "x_km": 0.1, "y_km": 1.1}`,
+  ])
+
+  with_links = adding(with_sites, "links", [
+    `{"name": "east-haul", "from": "East", "to": "Data Center", "kind": "fiber"}`,
+    `{"name": "west-haul", "from": "West", "to": "Data Center", "kind": "fiber"}`,
+  ])
+
+  with_links
+    .replace(`["to-east"]`, `["to-east", "east-haul"]`)
+    .replace(`["hubs", "to-west"]`, `["to-west", "west-haul"]`)
+}
+
+test "sites with no radio don't draw the cells away, but can be an area's nearest" with scenarios {
+  stdout = """
+    12 cells, 6,349 trial seconds, seed 1
+
+    Outage seconds by pair, worst first
+    Pair     Joint  Of trials  Cells  Primary  Backup  Overlap
+    Surgery    519      8.17%      4    1,190   1,108   46.84%
+
+    Shared areas behind the joint outages, in 1 km squares
+    Pair     Joint   Share  Center (km)  Nearest site  Links most to blame
+    Surgery    459  88.44%  0.00, 0.00   Clinic        to-east + to-west
+    Surgery     34   6.55%  -1.00, 1.00  West          to-east + to-west
+    Surgery     26   5.01%  0.00, 1.00   Cabinet       to-east + to-west
+
+    Outage seconds by link, worst first
+    Link       Outage  Of trials
+    to-east     1,190     18.74%
+    to-west     1,108     17.45%
+    hubs            0      0.00%
+    east-haul       0      0.00%
+    west-haul       0      0.00%
+
+    """
+
+  with_tool(() => { expect run_study(long_haul()) == CommandResult { stdout } })
+}
+
+test "a radio link that's on no route still draws cells" with scenarios {
+  with_mast = adding(long_haul(), "sites", [`{"name": "Mast", "x_km": 5, "y_km": 3}`])
+  with_spare = adding(with_mast, "links", [
+    `{"name": "spare", "from": "East", "to": "Mast", "kind": "radio", "ghz": 23, "margin_db": 30}`,
+  ])
+
+  stdout = """
+    12 cells, 8,314 trial seconds, seed 1
+
+    Outage seconds by pair, worst first
+    Pair     Joint  Of trials  Cells  Primary  Backup  Overlap
+    Surgery    502      6.04%      3      794   1,250   63.22%
+
+    Shared areas behind the joint outages, in 1 km squares
+    Pair     Joint   Share  Center (km)  Nearest site  Links most to blame
+    Surgery    285  56.77%  0.00, 0.00   Clinic        to-east + to-west
+    Surgery    115  22.91%  1.00, 0.00   Clinic        to-east + to-west
+    Surgery     84  16.73%  0.00, 1.00   Cabinet       to-east + to-west
+    Surgery     18   3.59%  1 other
+
+    Outage seconds by link, worst first
+    Link       Outage  Of trials
+    to-west     1,250     15.03%
+    to-east       794      9.55%
+    spare         353      4.25%
+    hubs            0      0.00%
+    east-haul       0      0.00%
+    west-haul       0      0.00%
+
+    """
+
+  with_tool(() => { expect run_study(with_spare) == CommandResult { stdout } })
+}
+
+test "with no radio link, cells are aimed at all the sites" with scenarios {
+  all_fiber = adding(clinic, "sites", [`{"name": "Depot", "x_km": 12, "y_km": 0}`])
+    .replace(`"radio", "ghz": 38, "margin_db": 25`, `"fiber"`)
+    .replace(`"radio", "ghz": 80, "margin_db": 30`, `"fiber"`)
+
+  stdout = """
+    12 cells, 12,082 trial seconds, seed 1
+
+    Outage seconds by pair, worst first
+    Pair     Joint  Of trials  Cells  Primary  Backup  Overlap
+    Surgery      0      0.00%      0        0       0        -
+
+    Outage seconds by link, worst first
+    Link     Outage  Of trials
+    to-east       0      0.00%
+    to-west       0      0.00%
+    hubs          0      0.00%
+
+    """
+
+  with_tool(() => { expect run_study(all_fiber) == CommandResult { stdout } })
+}
+
 test "an option that's out of range exits with 2" with scenarios {
   option =
     each("--cells 0", "--cells 1000000001", "--workers 0", "--workers 257", "--areas 0", "--seed x")

@@ -12,6 +12,13 @@ sed -n '/^The first run/,/^\*Cells\*/s/^    //p' "$here/../README.md" | tr -s ' 
 tr -s ' ' < harbor | grep -Fx -f shown | diff shown -
 [ "$(grep -c '^Bank .* + ' harbor)" = 3 ]
 
+# A site that's 400 km away on fiber only adds its link's row to the example's report.
+sed -e 's/"sites": \[/&{"name": "Far", "x_km": 400, "y_km": 0},/' \
+  -e 's/"links": \[/&{"name": "haul", "from": "Exchange", "to": "Far", "kind": "fiber"},/' \
+  "$here/../examples/harbor.json" | "$PROGRAM" - > far
+grep -q '^haul ' far
+grep -v '^haul ' far | diff harbor -
+
 # A grid of 23 by 23 sites has 1,012 radio links.
 awk -v n=23 -v pairs=400 -v side=3 -f "$here/grid.awk" > grid.json
 
