@@ -64,6 +64,47 @@ test "the findings for any small study are the model's" (seed: Int, cells: Few, 
   })
 }
 
+type Km = Int where -20_000 <= it <= 20_000
+
+// A new site, with a fiber link to one of a made-up study's sites or with no link.
+data Outpost { x_km: Km, y_km: Km, fiber_to: Few? }
+
+// The new sites and links go first, so that all the others change their positions.
+fn with_outposts(source: Str, outposts: [Outpost]) -> Text {
+  var sites: Text = `"sites": [`, links: Text = `"links": [`
+  links.add(`{"name": "new", "from": "s0", "to": "s1", "kind": "fiber"}, `)
+  for at, outpost in outposts {
+    name = "\"name\": \"new{at}\""
+    sites.add("\{{name}, \"x_km\": {outpost.x_km}, \"y_km\": {outpost.y_km}}, ")
+    other = outpost.fiber_to else continue
+    links.add("\{{name}, \"from\": \"new{at}\", \"to\": \"s{other}\", \"kind\": \"fiber\"}, ")
+  }
+
+  source.replace(`"sites": [`, sites).replace(`"links": [`, links)
+}
+
+// Leaves out all that an outpost may change: its link's row, and the site that's nearest an area.
+fn counts_for(source: Str, seed: Int) -> findings.Findings {
+  outcome = run_command("- --json --seed={seed} --cells 4", input: source)
+  var found = json.decode<findings.Findings>(outcome.stdout)
+  found.links.retain(link => not link.name.starts_with("new"))
+  for edit pair in found.pairs {
+    for edit square in pair.areas { square.nearest_site = "" }
+  }
+
+  found
+}
+
+test "more fiber, or sites with no radio, change no count" (seed: Int, outposts: List<Outpost>)
+    with scenarios {
+  var rng = random.new(seed)
+  source = model.any_study(edit rng)
+  if not source.contains(`"radio"`) { return }
+  with_tool(() => {
+    expect counts_for(with_outposts(source, outposts), seed) == counts_for(source, seed)
+  })
+}
+
 test "a study can come from standard input" with scenarios {
   with_tool(() => {
     expect run_command("- --cells 8 --areas 2", input: samples.town).stdout == town_report

@@ -4,9 +4,9 @@
 import random
 import ./fade
 import ./findings { AreaFinding, CauseFinding, Findings, LinkFinding, PairFinding }
-import ./mesh { Link, Pair, Point }
+import ./mesh { Link, Mesh, Pair, Point }
 import ./plain
-import ./storm { Cell }
+import ./storm { Cell, City }
 import ./study { Study }
 
 // One second of one trial, with the hot spot of each link that's past its margin.
@@ -18,7 +18,7 @@ data Joint { trial: Int, column: Int, row: Int, primary: Int, backup: Int }
 pub fn findings_of(plan: Study, seed: Int, cells: Int) -> Findings {
   var seconds = List<Second>()
   for trial in 0..cells {
-    cell = plan.storms.draw_cell(plan.city, seed, trial)
+    cell = plan.storms.draw_cell(city_of(plan.mesh), seed, trial)
     for second in 0..cell.seconds {
       spots = plan.mesh.links.map(link => hot_spot(link, cell, second))
       seconds.push(Second { trial, spots })
@@ -40,6 +40,21 @@ pub fn findings_of(plan: Study, seed: Int, cells: Int) -> Findings {
     pairs: pairs.sorted_by(pair => -pair.joint_cells).sorted_by(pair => -pair.joint_seconds),
     links: links.sorted_by(link => -link.outage_seconds),
   }
+}
+
+// The circle around the sites that are at an end of a radio link, or around all if none is.
+fn city_of(network: Mesh) -> City {
+  var places = network.sites.map(site => site.at)
+  radios = network.links.filter(link => link.medium is not :fiber)
+  if not radios.is_empty() {
+    places.retain(at => radios.any(link => link.from == at or link.to == at))
+  }
+
+  (xs, ys) = (places.sorted_by(at => at.x), places.sorted_by(at => at.y))
+  last = places.size - 1
+  center = Point { x: xs[0].x, y: ys[0].y }.mix(Point { x: xs[last].x, y: ys[last].y }, 0.5)
+  farthest = places.sorted_by(at => (center - at).length())[last]
+  City { center, radius_km: (center - farthest).length() }
 }
 
 fn hot_spot(link: Link, cell: Cell, second: Int) -> Point? {
@@ -115,10 +130,10 @@ fn area_finding(plan: Study, joints: [Joint]) -> AreaFinding {
   }
 }
 
-const site_count = 5
+const site_count = 6
 
-// Returns a study in which every two sites are linked. Its routes wander, so they often share
-// links.
+// Returns a study in which every two sites are linked, and one only by fiber. Its routes wander, so
+// they often share links.
 pub fn any_study(edit rng: random.Rng) -> Text {
   (x, y) = [(0.0, 0.0), (-19_000.0, 700.0)][rng.below(2)]
   var sites = List<Text>(), links = List<Text>(), pairs = List<Text>()
@@ -128,7 +143,8 @@ pub fn any_study(edit rng: random.Rng) -> Text {
     for other in 0..site {
       ends = "\"name\": \"{link_name(site, other)}\", \"from\": \"s{site}\", \"to\": \"s{other}\""
       radio = "\"radio\", \"ghz\": {rng.between(18, 90)}, \"margin_db\": {rng.below(8)}"
-      links.push("\{{ends}, \"kind\": {if rng.chance(0.8) { radio } else { "\"fiber\"" }}}")
+      is_radio = site < site_count - 1 and rng.chance(0.8)
+      links.push("\{{ends}, \"kind\": {if is_radio { radio } else { "\"fiber\"" }}}")
     }
   }
 
