@@ -1,8 +1,7 @@
 # Notes
 
 ## Open questions
-- **Should a faraway site on fiber draw cells away from the city?** Here it does, since cells are aimed
-  at every site. The figures then rest on far fewer storms, and the run can take longer.
+There are none.
 
 ## Rules that must always hold
 1. A pair's joint outage seconds never exceed either route's own outage seconds.
@@ -13,6 +12,9 @@
 5. Every trial second is counted exactly once.
 6. Every joint outage second is charged to exactly one shared area.
 7. In every study that's accepted, each pair's two routes join the same two different sites.
+8. If a study has a radio link, adding a fiber link, or a site with no radio link, changes no count of
+   seconds or cells that the report had.
+9. Every radio link lies inside the circle that the cells cross.
 
 ## Other rules
 - A shared area is a square of a grid over the city. In a joint outage second, each faded link has a
@@ -24,9 +26,9 @@
   within its margin again.
 - A hot spot is placed to within a meter. Very rarely a narrow peak of rain is missed, and the hot
   spot is at one that's almost as high.
-- A trial has the seconds in which its cell touches the circle around the sites.
-- A seed gives the same cells for the same sites and storms, whatever the links and pairs. A run with
-  more cells begins with the same ones.
+- A trial has the seconds in which its cell touches the circle that README.md describes.
+- A run with more cells begins with the same ones.
+- Any site can be named as an area's nearest, even one with no radio link.
 - Each link of a route has to go on from the one before, in either direction. A route may pass
   through a site twice.
 - Sites go by name, so routes that end at two sites in one place don't meet.

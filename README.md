@@ -47,9 +47,17 @@ may be listed from either end. If a customer is served from two hubs, put a fibe
 hubs and add it to one route, as in [test/clinic.json](test/clinic.json).
 
 ## The model
-In each trial one cell crosses, in a straight line, a circle that holds every site. Its rain is a dome
-that falls from the core rate to nothing at its edge, and Perlin noise moves that up or down by at
-most the fraction `roughness`. A radio link's fade is the ITU-R P.838-3 loss added up along its path.
+In each trial one cell crosses, in a straight line, the circle around the radio sites. Those are the
+sites at an end of any radio link, even one that's on no route. If there's no radio link, the circle
+is around all the sites.
+
+A cell's rain is a dome that falls from the core rate to nothing at its edge, and Perlin noise moves
+that up or down by at most the fraction `roughness`. A radio link's fade is the ITU-R P.838-3 loss
+added up along its path.
+
+If a study has a radio link, a seed gives the same cells for the same radio sites and storms, whatever
+else differs. So to try fiber in place of a radio link on the same cells, leave the radio link in the
+study and take it off the route.
 
 ## How sure it is
 These are proved, for any run that finishes. No proof rules out a crash.
@@ -58,7 +66,8 @@ These are proved, for any run that finishes. No proof rules out a crash.
   links that you named. In a study that's accepted, each pair's routes join the same two different
   sites.
 - **The cells.** A cell's size, core rate, speed and heading come from the seed and the trial's
-  number.
+  number. No radio link has an end outside the circle that the cells are aimed at. If there's a radio
+  link, adding a fiber link or a site doesn't move that circle.
 - **Fades.** A link is faded exactly when its loss is past its margin. This assumes that two shortcuts
   are safe, which skip the link where it's dry and when the rain is plainly too light.
 - **Outages.** Each second of a trial is counted once. A route is down exactly when one of its links
@@ -78,8 +87,10 @@ These are only tested:
   another. Every run also checks that it counted as many trials as you asked for, and stops if not.
 - Reading the study's file, accepting a good one, refusing one for any other mistake, and passing
   on its `storms` and `area_km`.
-- The physics and the geometry: that cells keep to your storm parameters, their tracks and their rain,
-  a link's length and loss per kilometer, and the two shortcuts.
+- The physics and the geometry: the circle's exact center and size, that cells keep to your storm
+  parameters, their tracks and their rain, a link's length and loss per kilometer, and the two
+  shortcuts.
+- That adding a fiber link, or a site with no radio link, changes no count in the finished report.
 - Where an outage happened: the hot spots, the square between them and its nearest site.
 - The rest of the report: the links listed for an area, shared links, most ties, and the printing.
 

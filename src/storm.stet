@@ -3,7 +3,7 @@
 import json { Json }
 import random
 import extra/perlin
-import ./mesh { Point, Site }
+import ./mesh { Mesh, Point }
 
 // Each cell draws its value evenly from between the two ends.
 pub data Spread { min: F64, max: F64 } where min <= max, "has a min that's above its max"
@@ -29,20 +29,46 @@ pub data Storms {
 
 pub Storms is Json
 
-// A circle that holds every site, and so every link.
+// The circle that the cells cross.
 pub data City { center: Point, radius_km: F64 }
 
-pub fn City.around(sites: [Site]) -> City {
-  require not sites.is_empty()
+// Rain can only fade a radio link, so a cell that's aimed at any other site is wasted.
+pub fn City.of(network: Mesh) -> City {
+  require not network.sites.is_empty()
+  claim every link in network.links {
+    if link.is_radio() { result.holds(link.from) and result.holds(link.to) }
+  }
 
-  var low = sites[0].at, high = sites[0].at
-  for site in sites { (low, high) = (low.min(site.at), high.max(site.at)) }
+  radios = network.links.filter(link => link.is_radio())
+  if radios.is_empty() { return City.around(network.sites.map(site => site.at)) }
+  City.around(radios.map(link => link.from) + radios.map(link => link.to))
+}
+
+// If there's a radio link, no fiber link, site or pair can move the circle.
+pub proof fn only_radios_aim(one: Mesh, other: Mesh) {
+  require not one.sites.is_empty() and not other.sites.is_empty()
+  require one.links.any(link => link.is_radio())
+  require identical(
+    one.links.filter(link => link.is_radio()),
+    other.links.filter(link => link.is_radio()),
+  )
+  claim identical(City.of(one), City.of(other))
+}
+
+fn City.around(places: [Point]) -> City {
+  require not places.is_empty()
+  claim every place in places { result.holds(place) }
+
+  var low = places[0], high = places[0]
+  for place in places { (low, high) = (low.min(place), high.max(place)) }
 
   center = low.mix(high, 0.5)
   var radius_km = 0.0
-  for site in sites { radius_km = max(radius_km, mesh.distance(center, site.at)) }
+  for place in places { radius_km = max(radius_km, mesh.distance(center, place)) }
   City { center, radius_km }
 }
+
+spec fn City.holds(self, place: Point) -> Bool { not (mesh.distance(@center, place) > @radius_km) }
 
 // A round patch of rain that keeps its shape as it moves in a straight line.
 pub data Cell {

@@ -12,18 +12,17 @@ fn Cell.gap_to(self, city: City, second: Int) -> F64 {
   mesh.distance(@center_at(second), city.center) - city.radius_km - @radius_km
 }
 
-test "the city holds every site" {
-  sites =
-    [(0.0, 0.0), (6.0, 8.0), (5.0, 1.0)].map(((x, y)) => Site { name: "", at: Point { x, y } })
-  expect City.around(sites) == City { center: Point { x: 3.0, y: 4.0 }, radius_km: 5.0 }
-  expect City.around(sites[..1]).radius_km == 0.0
+test "a circle holds every place that it's around" {
+  places = [(0.0, 0.0), (6.0, 8.0), (5.0, 1.0)].map(((x, y)) => Point { x, y })
+  expect City.around(places) == City { center: Point { x: 3.0, y: 4.0 }, radius_km: 5.0 }
+  expect City.around(places[..1]).radius_km == 0.0
 }
 
-test "no site lies outside the city, in whatever order they come" (spots: List<(i16, i16)>) {
-  sites = (spots + [(7, -7)]).map(((x, y)) => Site { name: "", at: Point { x: F64(x), y: F64(y) } })
-  city = City.around(sites)
-  expect sites.all(site => mesh.distance(site.at, city.center) <= city.radius_km)
-  expect city == City.around(sites.reversed())
+test "no place lies outside its circle, in whatever order they come" (spots: List<(i16, i16)>) {
+  places = (spots + [(7, -7)]).map(((x, y)) => Point { x: F64(x), y: F64(y) })
+  city = City.around(places)
+  expect places.all(place => mesh.distance(place, city.center) <= city.radius_km)
+  expect city == City.around(places.reversed())
 }
 
 test "a cell keeps to the storm parameters" (seed: Int, trial: Size) {

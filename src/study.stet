@@ -40,6 +40,8 @@ data LinkEntry {
 StudyFile is Json
 
 pub fn parse(source: [u8]) -> Study {
+  claim if succeeds { identical(result.city, City.of(result.mesh)) }
+
   file = json.decode_strict<StudyFile>(source, accepts_non_finite: false) catch e {
     fail Invalid { message: "{e}" }
   }
@@ -47,7 +49,7 @@ pub fn parse(source: [u8]) -> Study {
   network = build_mesh(file)
   Study {
     mesh: network,
-    city: City.around(network.sites),
+    city: City.of(network),
     storms: file.storms,
     grid: Grid { side_km: file.area_km },
   }

@@ -184,14 +184,28 @@ test "what's left out has the default that README.md gives" {
   expect plan.storms.heading_degrees == parse(sample).storms.heading_degrees
 }
 
-test "a seed's cells depend on every site, but not on the links, pairs or areas" {
+fn first_cell(source: Str) -> storm.Cell {
+  plan = parse(source)
+  plan.storms.draw_cell(plan.city, 1, 0)
+}
+
+test "a seed's cells depend on the radio sites, but not on the radios, routes or areas" {
+  (piece, replacement) = each(
+    (`"ghz": 38, "margin_db": 30`, `"ghz": 80, "margin_db": 3`),
+    (`"from": "C", "to": "B"`, `"from": "A", "to": "C"`),
+    (`"fiber"`, `"radio", "ghz": 80, "margin_db": 3`),
+    (`"storms":`, `"area_km": 7, "storms":`),
+  )
+
+  unpaired = sample.replace(`{"name": "clinic", "primary": ["ab", "cb"], "backup": ["ac"]}`, "")
+  expect first_cell(unpaired.replace(piece, replacement)) == first_cell(sample)
+  expect first_cell(sample.replace(`"x_km": 6`, `"x_km": 60`)) != first_cell(sample)
+}
+
+test "with no links, a seed's cells depend on every site, but not on the areas" {
   (before, _) = sample.cut_text(`"links"`)
   (_, some(after)) = sample.cut_text(`"storms"`) else panic("the sample has storms")
   bare = "{before}\"links\": [], \"pairs\": [], \"area_km\": 7, \"storms\"{after}"
-  cells = [sample, bare, bare.replace(`"x_km": 6`, `"x_km": 60`)].map(source => {
-    plan = parse(source)
-    plan.storms.draw_cell(plan.city, 1, 0)
-  })
-
-  expect cells[0] == cells[1] and cells[1] != cells[2]
+  expect first_cell(bare) == first_cell(sample)
+  expect first_cell(bare.replace(`"x_km": 6`, `"x_km": 60`)) != first_cell(bare)
 }
