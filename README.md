@@ -64,10 +64,11 @@ These are proved, for any run that finishes. No proof rules out a crash.
 
 - **The study.** Each link has the ends, radio and margin that you gave it, and each route has the
   links that you named. In a study that's accepted, each pair's routes join the same two different
-  sites.
-- **The cells.** A cell's size, core rate, speed and heading come from the seed and the trial's
-  number. No radio link has an end outside the circle that the cells are aimed at. If there's a radio
-  link, adding a fiber link or a site doesn't move that circle.
+  sites. The trials get the `storms` and `area_km` that were read from the file.
+- **The cells.** A cell's size, core rate, speed and heading come from the storm parameters, the seed
+  and the trial's number, and it has your roughness. No radio link has an end outside the circle that
+  the cells are aimed at. If there's a radio link, adding a fiber link or a site with no radio link
+  doesn't move that circle.
 - **Fades.** A link is faded exactly when its loss is past its margin. This assumes that two shortcuts
   are safe, which skip the link where it's dry and when the rain is plainly too light.
 - **Outages.** Each second of a trial is counted once. A route is down exactly when one of its links
@@ -85,8 +86,8 @@ These are only tested:
 - That the totals hold every trial once, so that a seed gives the same report for any number of
   workers. The proofs cover each worker's steps, but can't follow the totals from one thread to
   another. Every run also checks that it counted as many trials as you asked for, and stops if not.
-- Reading the study's file, accepting a good one, refusing one for any other mistake, and passing
-  on its `storms` and `area_km`.
+- Reading the study's file, accepting a good one, and refusing one for any mistake but routes that
+  don't meet.
 - The physics and the geometry: the circle's exact center and size, that cells keep to your storm
   parameters, their tracks and their rain, a link's length and loss per kilometer, and the two
   shortcuts.
@@ -101,7 +102,7 @@ The main tests are these:
   rain at a thousand places on the link.
 - The whole JSON report is compared with a second-by-second model, on small made-up studies. The
   counts are also compared for 5,000 cells, and for cells that take hours. Both use the program's own
-  cells and hot spots, which have separate tests.
+  cells and hot spots, which have separate tests, but the model works out its own circle.
 - A seed's results are the same for different numbers of workers, in simulated orders and on real
   threads. On Linux, a script checks that the workers really do run at once, on large studies too.
 

@@ -29,6 +29,8 @@ Options is cli.Cli { study as "STUDY" }
 type Failure = invalid_study(Text) | read_failed(Text) | write_failed(Text)
 
 fn read_study(file: cli.FileOrDash) -> study.Study {
+  claim if succeeds { last study.parse returned plan and identical(result, plan) }
+
   source = io.reader_or_stdin(file.path()).read_all() catch e { fail Failure.read_failed("{e}") }
   study.parse(source) catch e { fail Failure.invalid_study("{file.text()}: {e.message}") }
 }

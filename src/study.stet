@@ -42,6 +42,13 @@ StudyFile is Json
 pub fn parse(source: [u8]) -> Study {
   claim if succeeds { identical(result.city, City.of(result.mesh)) }
 
+  // The storms and the areas are the file's own.
+  claim if succeeds {
+    last json.decode_strict<StudyFile> returned given
+      and identical(result.storms, given.storms)
+      and identical(result.grid.side_km, given.area_km)
+  }
+
   file = json.decode_strict<StudyFile>(source, accepts_non_finite: false) catch e {
     fail Invalid { message: "{e}" }
   }

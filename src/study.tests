@@ -1,3 +1,6 @@
+import random
+import ./storm { Spread }
+
 const sample = """
   \{
     "sites": [
@@ -176,6 +179,40 @@ test "a number may be at either of its bounds, but not past them" {
 test "a margin can't be infinite" {
   expect problem_with(`"margin_db": 30`, "\"margin_db\": {each("1e999", `"Infinity"`)}")
     .contains("margin_db")
+}
+
+fn Bounded.any_value(self, edit rng: random.Rng) -> F64 { @low + (@high - @low) * rng.float() }
+
+fn Bounded.any_spread(self, edit rng: random.Rng) -> Spread {
+  (one, other) = (@any_value(edit rng), @any_value(edit rng))
+  Spread { min: min(one, other), max: max(one, other) }
+}
+
+fn as_json(spread: Spread) -> Text { "\{\"min\": {spread.min}, \"max\": {spread.max}}" }
+
+test "a study has each storm parameter that its file gives, and its area_km" (seed: Int) {
+  var rng = random.new(seed)
+  side_km = Bounded.side.any_value(edit rng)
+  storms = Storms {
+    radius_km: Bounded.radius.any_spread(edit rng),
+    core_mm_per_h: Bounded.rate.any_spread(edit rng),
+    speed_km_per_h: Bounded.speed.any_spread(edit rng),
+    heading_degrees: Bounded.heading.any_spread(edit rng),
+    roughness: Bounded.roughness.any_value(edit rng),
+  }
+
+  (before, _) = sample.cut_text(`"storms"`)
+  plan = parse("""
+    {before}"area_km": {side_km}, "storms": \{
+      "radius_km": {as_json(storms.radius_km)},
+      "core_mm_per_h": {as_json(storms.core_mm_per_h)},
+      "speed_km_per_h": {as_json(storms.speed_km_per_h)},
+      "heading_degrees": {as_json(storms.heading_degrees)},
+      "roughness": {storms.roughness}
+    }}
+    """)
+
+  expect plan.storms == storms and plan.grid.side_km == side_km
 }
 
 test "what's left out has the default that README.md gives" {
