@@ -22,6 +22,8 @@ damaged input. Outage seconds are within 0.2% of those from pieces 64 times shor
    nearest though one at 0.2 comes first in the study, and the JSON gives it as 0.30000000000000004.
 
 ### For the owner to decide
+The first two have since been decided, both with a yes.
+
 - **Should a pair be refused if its routes don't meet?** Today a route that stops short, or that's
   another customer's, is accepted without a word and can look safer. In the example, giving Bank the
   backup `["port-stadium"]` takes it from the worst pair to no joint outage. Giving Campus
