@@ -33,6 +33,4 @@ pub fn distance_mm(a: Point, b: Point) -> F64 {
 
 pub fn Link.length_km(self) -> F64 { distance(@from, @to) }
 
-pub fn Link.is_radio(self) -> Bool { @medium is :radio(_) }
-
 pub fn Mesh.link_name(self, id: LinkId) -> Text { @links[id].name }

@@ -36,10 +36,10 @@ pub data City { center: Point, radius_km: F64 }
 pub fn City.of(network: Mesh) -> City {
   require not network.sites.is_empty()
   claim every link in network.links {
-    if link.is_radio() { result.holds(link.from) and result.holds(link.to) }
+    if link.medium is :radio(_) { result.holds(link.from) and result.holds(link.to) }
   }
 
-  radios = network.links.filter(link => link.is_radio())
+  radios = network.links.filter(link => link.medium is :radio(_))
   if radios.is_empty() { return City.around(network.sites.map(site => site.at)) }
   City.around(radios.map(link => link.from) + radios.map(link => link.to))
 }
@@ -47,10 +47,10 @@ pub fn City.of(network: Mesh) -> City {
 // If there's a radio link, no fiber link, site or pair can move the circle.
 pub proof fn only_radios_aim(one: Mesh, other: Mesh) {
   require not one.sites.is_empty() and not other.sites.is_empty()
-  require one.links.any(link => link.is_radio())
+  require one.links.any(link => link.medium is :radio(_))
   require identical(
-    one.links.filter(link => link.is_radio()),
-    other.links.filter(link => link.is_radio()),
+    one.links.filter(link => link.medium is :radio(_)),
+    other.links.filter(link => link.medium is :radio(_)),
   )
   claim identical(City.of(one), City.of(other))
 }
