@@ -15,6 +15,11 @@ There are none.
 8. If a study has a radio link, adding a fiber link, or a site with no radio link, changes no count of
    seconds or cells that the report had.
 9. Every radio link lies inside the circle that the cells cross.
+10. A promise is called kept only if its pair's whole range is within it, and broken only if none of
+    the range is.
+11. A pair's yearly joint minutes lie between Low and High, and never exceed either route's own.
+12. The rate and the promises change no count that the report had, and every yearly figure is the
+    same, to the last digit, for any number of workers.
 
 ## Other rules
 - A shared area is a square of a grid over the city. In a joint outage second, each faded link has a
@@ -52,3 +57,20 @@ There are none.
   links. If two sites are equally near an area, the first in the study is named.
 - In the text report, a share that's above 0 but under 0.01% is shown as `<0.01%`, and one that's
   over 99.99% but short of the whole as `>99.99%`.
+- A gauge stands at the circle's center. A trial's g is its seconds with rain on the gauge strictly
+  above `r001_mm_per_h`, roughness included, and its cell is wet if g isn't 0. Its weight w is the
+  circle's radius plus the cell's.
+- For a link, a route or a pair that's down s seconds in a trial, q = Σ(w·s) / Σ(w·g) over all trials,
+  wet or not. Its minutes a year are 52.56 × q. A pair's storms a year are 3,153.6 × q, with s as 1 if
+  the cell caused a joint outage.
+- With e = 1.96 × 52.56 × √(Σ(w·s − q·w·g)²) / Σ(w·g), Low is the joint minutes less e. High is the
+  minutes plus e, plus 3 × 52.56 / the wet cells. If either route has no radio link, High is 0.
+- Minutes, Low and High are then held between 0 and 525,600. Storms a year aren't held.
+- A promise allows (100 − promise) × 5,256 minutes, by its decimal digits. So a High that just equals
+  that is `kept`, and a Low that just equals it isn't `broken`. Verdicts use unrounded figures.
+- A promise with no rate is one of its pair's mistakes, even a promise of 0.
+- In the text report, minutes and storms that are above 0 but under 0.01 are shown as `<0.01`, and
+  availability is rounded down to four decimals. The rate and the promises have the fewest digits that
+  give the same float, with no exponent, so any number of up to 15 digits keeps them all.
+- A study with a rate and no pairs has no yearly table, but still gets its links' minutes, or the line
+  that says that there are too few wet cells.
