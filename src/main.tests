@@ -3,7 +3,7 @@ import json
 import random
 import server/scenarios { CommandResult, run_command, start_command, write_file }
 import ./model
-import ./samples { adding, clinic }
+import ./samples { adding, clinic, promises }
 
 fn with_tool(scene: fn()) {
   scenarios.run(main, autostart: false, () => {
@@ -284,6 +284,25 @@ test "with no radio link, cells are aimed at all the sites" with scenarios {
     """
 
   with_tool(() => { expect run_study(all_fiber) == CommandResult { stdout } })
+}
+
+test "promises with no rate are refused, by the first pair that has one" with scenarios {
+  source = promises
+    .replace(`"r001_mm_per_h": 42,`, "")
+    .replace(`["school-west", "hubs"], "promise_percent": 99.999`, `["school-west", "hubs"]`)
+  stderr = "storm-trials: study.json: the promise_percent of \"Surgery\" needs the study's "
+    + "r001_mm_per_h\n"
+  with_tool(() => {
+    expect run_study(source) == CommandResult { exit_code: 1, stderr }
+  })
+}
+
+test "a rate of 0 is refused" with scenarios {
+  source = promises.replace(`"r001_mm_per_h": 42`, `"r001_mm_per_h": 0`)
+  stderr = "storm-trials: study.json: \"r001_mm_per_h\": must be above 0 and at most 10000\n"
+  with_tool(() => {
+    expect run_study(source) == CommandResult { exit_code: 1, stderr }
+  })
 }
 
 test "an option that's out of range exits with 2" with scenarios {

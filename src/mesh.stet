@@ -15,7 +15,10 @@ pub type Medium = radio(Radio) | fiber
 pub data Radio { law: PowerLaw, margin_db: Margin }
 pub type Margin = F64 where it >= 0.0, "can't be negative"
 
-pub data Pair { name: Text, primary: List<LinkId>, backup: List<LinkId> }
+pub data Pair { name: Text, primary: List<LinkId>, backup: List<LinkId>, promise: Promise? = none }
+
+// The percentage of the year in which a customer is to have a working route.
+pub type Promise = F64 where 0.0 <= it <= 100.0, "must be 0 to 100"
 
 pub data Mesh { sites: List<Site>, links: List<Link>, pairs: List<Pair> }
 

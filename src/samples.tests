@@ -37,6 +37,9 @@ pub const town: [u8] = embed "../test/town.json"
 // A customer who's served by radio from two hubs, which are joined by fiber.
 pub const clinic: Str = embed "../test/clinic.json"
 
+// A study with a rate, whose promises get each of the verdicts.
+pub const promises: Str = embed "../examples/promises.json"
+
 // Adds entries to the end of a study's "sites", "links" or "pairs". The list has to close on a line
 // of its own.
 pub fn adding(source: Str, list: Str, entries: [Text]) -> Text {

@@ -2,10 +2,11 @@
 import json { Json }
 import ./area { Grid, SideKm }
 import ./attenuation { Gigahertz, Polarization }
-import ./mesh { Link, LinkId, Margin, Medium, Mesh, Pair, Point, Radio, Site }
+import ./gauge { Rate }
+import ./mesh { Link, LinkId, Margin, Medium, Mesh, Pair, Point, Promise, Radio, Site }
 import ./storm { City, Storms }
 
-pub data Study { mesh: Mesh, city: City, storms: Storms, grid: Grid }
+pub data Study { mesh: Mesh, city: City, storms: Storms, grid: Grid, rate: Rate? }
 
 // What's wrong with the file, in words for its author.
 pub data Invalid { message: Text }
@@ -21,10 +22,11 @@ data StudyFile {
   pairs: List<PairEntry>,
   storms: Storms,
   area_km: SideKm = 1.0,
+  r001_mm_per_h: Rate?,
 }
 
 data SiteEntry { name: Name, x_km: Coordinate, y_km: Coordinate }
-data PairEntry { name: Name, primary: LinkNames, backup: LinkNames }
+data PairEntry { name: Name, primary: LinkNames, backup: LinkNames, promise_percent: Promise? }
 type LinkKind = radio | fiber
 
 data LinkEntry {
@@ -42,11 +44,12 @@ StudyFile is Json
 pub fn parse(source: [u8]) -> Study {
   claim if succeeds { identical(result.city, City.of(result.mesh)) }
 
-  // The storms and the areas are the file's own.
+  // The storms, the areas and the rate are the file's own.
   claim if succeeds {
     last json.decode_strict<StudyFile> returned given
       and identical(result.storms, given.storms)
       and identical(result.grid.side_km, given.area_km)
+      and identical(result.rate, given.r001_mm_per_h)
   }
 
   file = json.decode_strict<StudyFile>(source, accepts_non_finite: false) catch e {
@@ -59,6 +62,7 @@ pub fn parse(source: [u8]) -> Study {
     city: City.of(network),
     storms: file.storms,
     grid: Grid { side_km: file.area_km },
+    rate: file.r001_mm_per_h,
   }
 }
 
@@ -74,7 +78,13 @@ fn build_mesh(file: StudyFile) -> Mesh {
       result.pairs[at].name == entry.name
         and are_named(result.pairs[at].primary, entry.primary, file.links)
         and are_named(result.pairs[at].backup, entry.backup, file.links)
+        and identical(result.pairs[at].promise, entry.promise_percent)
     }
+  }
+
+  // No promise is left unjudged for want of the rate.
+  claim if succeeds and file.r001_mm_per_h is none {
+    every pair in result.pairs { pair.promise is none }
   }
 
   // No route stops short of its partner, or belongs to another customer.
@@ -88,7 +98,7 @@ fn build_mesh(file: StudyFile) -> Mesh {
 
   sites = file.sites.map(site => Site { name: site.name, at: Point { x: site.x_km, y: site.y_km } })
   links = file.links.map(link => build_link(link, sites, site_ids))
-  pairs = file.pairs.map(pair => build_pair(pair, file.links, link_ids))
+  pairs = file.pairs.map(pair => build_pair(pair, file.links, link_ids, file.r001_mm_per_h))
   Mesh { sites, links, pairs }
 }
 
@@ -186,7 +196,12 @@ fn LinkEntry.invalid(self, problem: Str) -> Invalid {
   Invalid { message: "link \"{@name}\": {problem}" }
 }
 
-fn build_pair(entry: PairEntry, links: [LinkEntry], link_ids: Map<Text, Size>) -> Pair {
+fn build_pair(
+  entry: PairEntry,
+  links: [LinkEntry],
+  link_ids: Map<Text, Size>,
+  rate: Rate?,
+) -> Pair {
   claim if succeeds { do_routes_meet(result, links) }
 
   name = entry.name
@@ -199,7 +214,11 @@ fn build_pair(entry: PairEntry, links: [LinkEntry], link_ids: Map<Text, Size>) -
     }
   }
 
-  Pair { name, primary, backup }
+  if entry.promise_percent is not none and rate is none {
+    fail Invalid { message: "the promise_percent of \"{name}\" needs the study's r001_mm_per_h" }
+  }
+
+  Pair { name, primary, backup, promise: entry.promise_percent }
 }
 
 // The names of the sites at which a route begins and ends.

@@ -246,3 +246,28 @@ test "with no links, a seed's cells depend on every site, but not on the areas" 
   expect first_cell(bare) == first_cell(sample)
   expect first_cell(bare.replace(`"x_km": 6`, `"x_km": 60`)) != first_cell(bare)
 }
+
+fn promising(percent: Str, rate: Str) -> Text {
+  sample
+    .replace(`["ac"]`, "[\"ac\"], \"promise_percent\": {percent}")
+    .replace(`"storms":`, "\"r001_mm_per_h\": {rate}, \"storms\":")
+}
+
+test "a study has the rate and the promise that its file gives, or none" {
+  plan = parse(promising("99.995", "37.5"))
+  expect plan.rate == 37.5 and plan.mesh.pairs[0].promise == 99.995
+  expect parse(sample).rate is none and parse(sample).mesh.pairs[0].promise is none
+}
+
+test "the rate and a promise have to be in range" {
+  expect problem_in(promising(each("0", "100"), each("1e-300", "10000"))) == "nothing"
+  expect problem_in(promising(each("-1e-9", "100.000001"), "42"))
+    == `"pairs[0].promise_percent": must be 0 to 100`
+  expect problem_in(promising("99", each("0", "-1", "10000.000001")))
+    == `"r001_mm_per_h": must be above 0 and at most 10000`
+}
+
+test "even a promise of 0 needs the rate" {
+  expect problem_with(`["ac"]`, `["ac"], "promise_percent": 0`)
+    == `the promise_percent of "clinic" needs the study's r001_mm_per_h`
+}
