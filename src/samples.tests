@@ -1,9 +1,11 @@
 // Values that several modules' tests share.
+import big { Integer }
 import extra/perlin
 import ./attenuation
 import ./mesh { Link, Point, Radio }
 import ./storm { Cell }
 import ./tally { PairTally, Tally }
+import ./weighted { GaugeSums }
 
 // It goes east along y = 0 at 10 m/s, and is over the origin at second 300.
 pub const smooth_cell = Cell {
@@ -26,13 +28,17 @@ pub fn radio_link(from: (F64, F64), to: (F64, F64), margin_db: F64) -> Link {
 }
 
 // All that a tally holds at run time. It has no `==` of its own, because of its proof-only field.
-pub fn figures(totals: Tally) -> (Int, Int, List<Int>, List<PairTally>) {
-  (totals.trials, totals.seconds, totals.link_seconds, totals.pairs)
+pub fn figures(totals: Tally) -> (Int, Int, List<Int>, List<Integer>, List<PairTally>, GaugeSums) {
+  (totals.trials, totals.seconds, totals.link_seconds, totals.link_sums, totals.pairs, totals.gauge)
 }
 
 // A small town with quick cells, so that a trial is cheap. "square" goes around both sides of the
 // town, "shared" has a link on both routes, and "safe" has a route that's all fiber.
 pub const town: [u8] = embed "../test/town.json"
+
+pub fn with_rate(source: [u8], mm_per_h: F64) -> List<u8> {
+  source.replace(`"storms"`, "\"r001_mm_per_h\": {mm_per_h}, \"storms\"")
+}
 
 // A customer who's served by radio from two hubs, which are joined by fiber.
 pub const clinic: Str = embed "../test/clinic.json"

@@ -1,9 +1,12 @@
 // Counts the outage seconds of each link, route and pair.
+import big { Integer }
 import ./area { Cause, Grid }
 import ./count
 import ./fade { Faded }
+import ./gauge { Reading }
 import ./mesh { LinkId, Mesh, Pair }
 import ./trial { Spell }
+import ./weighted { GaugeSums, PairSums }
 
 fn is_down(route: [LinkId], faded: Faded) -> Bool { route.any(link => faded.has(link)) }
 
@@ -14,6 +17,7 @@ pub type PairTally {
   pub readonly joint_seconds: Int = 0,
   pub readonly joint_cells: Int = 0,             // The trials that had a joint outage.
   pub readonly causes: Map<Cause, Int> = Map(),  // The joint seconds of each.
+  pub readonly sums: PairSums = PairSums.new(),
 }
   // A pair's joint outage seconds never exceed either route's own.
   claim 0 <= @joint_seconds <= min(@primary_seconds, @backup_seconds)
@@ -45,7 +49,7 @@ spec fn PairTally.blames(self, spells: [Spell], grid: Grid) -> Bool {
   }
 }
 
-fn PairTally.of_trial(pair: Pair, spells: [Spell], grid: Grid) -> PairTally {
+fn PairTally.of_trial(pair: Pair, spells: [Spell], grid: Grid, reading: Reading) -> PairTally {
   claim result.pair == pair and result.is_sum_of(spells) and result.blames(spells, grid)
 
   var primary_seconds = 0, backup_seconds = 0, joint_seconds = 0, causes = Map<Cause, Int>()
@@ -62,7 +66,8 @@ fn PairTally.of_trial(pair: Pair, spells: [Spell], grid: Grid) -> PairTally {
   }
 
   joint_cells = Int(joint_seconds > 0)
-  PairTally { pair, primary_seconds, backup_seconds, joint_seconds, joint_cells, causes }
+  sums = PairSums.of_trial(reading, primary_seconds, backup_seconds, joint_seconds)
+  PairTally { pair, primary_seconds, backup_seconds, joint_seconds, joint_cells, causes, sums }
 }
 
 spec fn PairTally.is_total_of(self, one: PairTally, other: PairTally) -> Bool {
@@ -82,6 +87,7 @@ fn PairTally.add(edit self, other: PairTally) {
   @joint_seconds += other.joint_seconds
   @joint_cells += other.joint_cells
   add_charges(edit @causes, other.causes)
+  @sums.add(other.sums)
 }
 
 fn add_charges(edit causes: Map<Cause, Int>, more: Map<Cause, Int>) {
@@ -99,7 +105,9 @@ pub type Tally {
   pub readonly trials: Int = 0,
   pub readonly seconds: Int = 0,
   pub readonly link_seconds: List<Int>,
+  pub readonly link_sums: List<Integer>,  // Σ(w·s) for each link.
   pub readonly pairs: List<PairTally>,
+  pub readonly gauge: GaugeSums = GaugeSums.new(),
   pub readonly spells: ProofOnly<List<Spell>> = proof_only([]),  // All that it has counted.
 }
   // It has each of those spells' seconds once, and no others.
@@ -127,11 +135,17 @@ pub fn Tally.new(network: Mesh) -> Tally {
 
   Tally {
     link_seconds: List.filled(network.links.size, 0),
+    link_sums: List.filled(network.links.size, weighted.zero),
     pairs: network.pairs.map(pair => PairTally { pair }),
   }
 }
 
-pub fn Tally.of_trial(network: Mesh, grid: Grid, spells: [Spell]) -> Tally {
+pub fn Tally.of_trial(
+  network: Mesh,
+  grid: Grid,
+  spells: [Spell],
+  reading: Reading = gauge.no_reading,
+) -> Tally {
   claim result.trials == 1 and identical(result.spells, spells)
   claim result.link_seconds.size == network.links.size
   claim result.pairs.map(counts => counts.pair) == network.pairs
@@ -144,12 +158,19 @@ pub fn Tally.of_trial(network: Mesh, grid: Grid, spells: [Spell]) -> Tally {
     if is_spared(pair.primary, link_seconds) and is_spared(pair.backup, link_seconds) {
       PairTally { pair }
     } else {
-      PairTally.of_trial(pair, spells, grid)
+      PairTally.of_trial(pair, spells, grid, reading)
     }
   })
 
-  seconds = spells.sum(spell => spell.seconds())
-  Tally { trials: 1, seconds, link_seconds, pairs, spells: proof_only(spells) }
+  Tally {
+    trials: 1,
+    seconds: spells.sum(spell => spell.seconds()),
+    link_seconds,
+    link_sums: link_seconds.map(down => reading.weight.mul_int(down)),
+    pairs,
+    gauge: GaugeSums.of_trial(reading),
+    spells: proof_only(spells),
+  }
 }
 
 fn count_links(links: Size, spells: [Spell]) -> List<Int> {
@@ -186,7 +207,9 @@ pub fn Tally.add(edit self, other: Tally) {
   @trials += other.trials
   @seconds += other.seconds
   for link, edit down in @link_seconds { down += other.link_seconds[link] }
+  for link, edit sum in @link_sums { weighted.add_to(edit sum, other.link_sums[link]) }
   for at, edit counts in @pairs { counts.add(other.pairs[at]) }
+  @gauge.add(other.gauge)
   @spells = proof_only(@spells + other.spells)
 }
 

@@ -1,5 +1,6 @@
 // Runs the trials on parallel workers, which share one ledger.
 import cores
+import ./gauge
 import ./study { Study }
 import ./tally { Tally }
 import ./trial
@@ -101,13 +102,18 @@ fn work(plan: Study, seed: Int) {
 fn run_trial(plan: Study, seed: Int, number: Int) {
   // It records the tally of this trial's own cell, once, and takes no other trial's number.
   claim before Ledger.record(counted) {
-    spells = trial.drive(plan.mesh.links, plan.storms.draw_cell(plan.city, seed, number))
-    identical(counted, Tally.of_trial(plan.mesh, plan.grid, spells))
+    own = plan.storms.draw_cell(plan.city, seed, number)
+    spells = trial.drive(plan.mesh.links, own)
+    identical(
+      counted,
+      Tally.of_trial(plan.mesh, plan.grid, spells, gauge.read(plan.rate, plan.city, own)),
+    )
   }
 
   claim Ledger.record.calls.size == 1
   claim never uses Ledger.deal
 
   cell = plan.storms.draw_cell(plan.city, seed, number)
-  Ledger.record(Tally.of_trial(plan.mesh, plan.grid, trial.drive(plan.mesh.links, cell)))
+  reading = gauge.read(plan.rate, plan.city, cell)
+  Ledger.record(Tally.of_trial(plan.mesh, plan.grid, trial.drive(plan.mesh.links, cell), reading))
 }

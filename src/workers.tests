@@ -76,12 +76,15 @@ test "the most workers can share a single cell" {
 
 fn are_joint_tallies_in_bounds() -> Bool {
   Ledger.totals().pairs.all(pair => {
-    pair.joint_seconds <= pair.primary_seconds and pair.joint_seconds <= pair.backup_seconds
+    pair.joint_seconds <= pair.primary_seconds
+      and pair.joint_seconds <= pair.backup_seconds
+      and pair.sums.joint.compare(pair.sums.primary) <= 0
+      and pair.sums.joint.compare(pair.sums.backup) <= 0
   })
 }
 
 test "however the workers take turns, joint tallies stay in bounds and the result is the same" {
-  plan = study.parse(samples.town)
+  plan = study.parse(each(copy samples.town, samples.with_rate(samples.town, 5.0)))
   alone = run_trials(plan, 1, 6, 1)
   expect alone.pairs[1].joint_cells >= 2
     and alone.pairs[1].joint_seconds < alone.pairs[1].backup_seconds
@@ -96,7 +99,7 @@ test "however the workers take turns, joint tallies stay in bounds and the resul
 }
 
 test "run_trials gives one worker's result, in any order that several take" {
-  plan = study.parse(samples.town)
+  plan = study.parse(each(copy samples.town, samples.with_rate(samples.town, 5.0)))
   together = simulate(only: [], () => run_trials(plan, 2, 5, 4))
   expect figures(together) == figures(run_trials(plan, 2, 5, 1))
 }
