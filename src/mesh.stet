@@ -37,3 +37,7 @@ pub fn distance_mm(a: Point, b: Point) -> F64 {
 pub fn Link.length_km(self) -> F64 { distance(@from, @to) }
 
 pub fn Mesh.link_name(self, id: LinkId) -> Text { @links[id].name }
+
+pub fn Mesh.has_radio(self, route: [LinkId]) -> Bool {
+  route.any(id => @links[id].medium is :radio(_))
+}

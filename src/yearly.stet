@@ -1,0 +1,102 @@
+// Scales the trials to a year, in which the gauge has 52.56 minutes above the rate, and judges each
+// promise. Fractions are worked out exactly and rounded once, so two that are equal give the same
+// float. That matters, as a High often just equals what a promise allows.
+import big { Integer }
+import json { Json }
+import ./mesh { Mesh, Pair, Promise }
+import ./weighted { GaugeSums, PairSums }
+
+pub const min_wet_cells = 30
+const minutes_per_year = 525_600.0
+const minutes_per_percent = 5256
+
+pub type Verdict = kept | broken | unsure
+
+pub data Yearly {
+  primary_minutes: F64,
+  backup_minutes: F64,
+  joint_minutes: F64,
+  low_minutes: F64,
+  high_minutes: F64,
+  storms: F64,
+  availability_percent: F64,
+  verdict: Verdict?,
+}
+
+pub Yearly is Json { writes_null = true }
+
+// Returns none if there are too few wet cells.
+pub fn of_link(sum: Integer, gauge: GaugeSums) -> F64? {
+  if gauge.wet_cells < min_wet_cells { return none }
+  within_year(minutes(sum, gauge))
+}
+
+// Returns none if there are too few wet cells.
+pub fn of_pair(network: Mesh, pair: Pair, sums: PairSums, gauge: GaugeSums) -> Yearly? {
+  if gauge.wet_cells < min_wet_cells { return none }
+
+  // Rain can't take down a route with no radio, so no outage was missed, and High comes to 0.
+  can_fail = network.has_radio(pair.primary) and network.has_radio(pair.backup)
+  missed = if can_fail { missed_minutes(gauge) } else { 0.0 }
+  joint = minutes(sums.joint, gauge)
+  error = error_minutes(sums, gauge)
+  (low, high) = (within_year(joint - error), within_year(joint + error + missed))
+  Yearly {
+    primary_minutes: within_year(minutes(sums.primary, gauge)),
+    backup_minutes: within_year(minutes(sums.backup, gauge)),
+    joint_minutes: within_year(joint),
+    low_minutes: low,
+    high_minutes: high,
+    storms: divide(sums.storms.mul_int(31_536), gauge.seconds.mul_int(10)),
+    availability_percent: availability_percent(sums.joint, gauge),
+    verdict: pair.promise.map(promise => judge(low, high, allowed_minutes(promise))),
+  }
+}
+
+fn within_year(amount: F64) -> F64 { amount.clamp(0.0, minutes_per_year) }
+
+// 52.56 × q
+fn minutes(sum: Integer, gauge: GaugeSums) -> F64 {
+  divide(sum.mul_int(minutes_per_percent), gauge.seconds.mul_int(100))
+}
+
+// 3 × 52.56 / the wet cells, for rare outages that the run missed.
+fn missed_minutes(gauge: GaugeSums) -> F64 {
+  divide(Integer.from_int(3 * minutes_per_percent), Integer.from_int(gauge.wet_cells).mul_int(100))
+}
+
+// 1.96 × 52.56 × √(Σ(w·s − q·w·g)²) / Σ(w·g). No trial knows q, so the square is multiplied out.
+fn error_minutes(sums: PairSums, gauge: GaugeSums) -> F64 {
+  (joint, wet) = (sums.joint, gauge.seconds)  // q is joint / wet.
+  scatter = sums.joint_squares.mul(wet.pow(2))
+    .sub(sums.joint_by_gauge.mul(joint).mul(wet).mul_int(2))
+    .add(gauge.squares.mul(joint.pow(2)))
+
+  1.96 * 52.56 * divide(scatter, wet.pow(4)).sqrt()
+}
+
+// 100 − q / 100, or 0 if the outage fills the year.
+fn availability_percent(joint: Integer, gauge: GaugeSums) -> F64 {
+  left = gauge.seconds.mul_int(10_000).sub(joint)
+  if left.negative { 0.0 } else { divide(left, gauge.seconds.mul_int(100)) }
+}
+
+// (100 − promise) × 5,256, by the promise's decimal digits. As floats, 100 − 99.9997 is under
+// 0.0003.
+fn allowed_minutes(promise: Promise) -> F64 {
+  (digits, exponent) = promise.decimal_digits() else panic("a promise is finite")
+  ten = Integer.from_int(10)
+  scale = ten.pow(max(-exponent, 0))
+  left = scale.mul_int(100).sub(ten.pow(max(exponent, 0)).mul_int(digits))
+  divide(left.mul_int(minutes_per_percent), scale)
+}
+
+fn judge(low: F64, high: F64, allowed: F64) -> Verdict {
+  if high <= allowed { :kept } else if low > allowed { :broken } else { :unsure }
+}
+
+type Amount = F64 where 0.0 <= it <= F64.max_value()
+
+fn divide(dividend: Integer, divisor: Integer) -> Amount {
+  dividend.divide_to_float(divisor) else panic("a wet cell has some weight")
+}
