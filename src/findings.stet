@@ -3,10 +3,15 @@
 // breaks all ties.
 import json { Json }
 import ./area { Cause, Grid, Square }
-import ./mesh { Point }
+import ./gauge { Rate }
+import ./mesh { Point, Promise }
 import ./study { Study }
 import ./tally { PairTally, Tally }
+import ./weighted { GaugeSums }
+import ./yearly { Yearly }
 
+// A yearly figure is none if the study has no rate, which leaves it out of the JSON. It's
+// `some(none)`, or null, if there are too few wet cells.
 pub data Findings {
   seed: Int,
   cells: Int,
@@ -14,6 +19,8 @@ pub data Findings {
   area_km: F64,
   pairs: List<PairFinding>,  // The worst is first.
   links: List<LinkFinding>,  // The worst is first.
+  wet_cells: Int? = none,
+  rate: Rate? = none,
 }
 
 pub data PairFinding {
@@ -24,6 +31,8 @@ pub data PairFinding {
   backup_seconds: Int,
   shared_links: List<Text>,  // These are on both routes.
   areas: List<AreaFinding>,  // The worst is first.
+  yearly: Yearly?? = none,
+  promise: Promise? = none,
 }
 
 pub data AreaFinding {
@@ -35,9 +44,11 @@ pub data AreaFinding {
 }
 
 pub data CauseFinding { primary_link: Text, backup_link: Text, joint_seconds: Int }
-pub data LinkFinding { name: Text, outage_seconds: Int }
+pub data LinkFinding { name: Text, outage_seconds: Int, yearly_minutes: F64?? = none }
 
-pub Findings is Json
+// Only the text report repeats what the study gave.
+pub Findings is Json { skip rate }
+pub PairFinding is Json { skip promise }
 
 pub fn summarize(plan: Study, seed: Int, totals: Tally) -> Findings {
   require totals.link_seconds.size == plan.mesh.links.size
@@ -49,6 +60,7 @@ pub fn summarize(plan: Study, seed: Int, totals: Tally) -> Findings {
   spec own = range_list(0, plan.mesh.links.size).map(id => LinkFinding {
     name: plan.mesh.links[id].name,
     outage_seconds: totals.link_seconds[id],
+    yearly_minutes: if_rated(plan, yearly.of_link(totals.link_sums[id], totals.gauge)),
   })
 
   claim is_permutation(result.links, own)
@@ -81,6 +93,7 @@ pub fn summarize(plan: Study, seed: Int, totals: Tally) -> Findings {
   links = List.filled_by(plan.mesh.links.size, id => LinkFinding {
     name: plan.mesh.link_name(id),
     outage_seconds: totals.link_seconds[id],
+    yearly_minutes: if_rated(plan, yearly.of_link(totals.link_sums[id], totals.gauge)),
   })
 
   Findings {
@@ -88,9 +101,15 @@ pub fn summarize(plan: Study, seed: Int, totals: Tally) -> Findings {
     cells: totals.trials,
     trial_seconds: totals.seconds,
     area_km: plan.grid.side_km,
-    pairs: rank(totals.pairs.map(counts => describe_pair(plan, counts))),
+    pairs: rank(totals.pairs.map(counts => describe_pair(plan, counts, totals.gauge))),
     links: links.sorted_by(link => -link.outage_seconds),
+    wet_cells: if_rated(plan, totals.gauge.wet_cells),
+    rate: plan.rate,
   }
+}
+
+fn if_rated<T>(plan: Study, take figure: T) -> T? {
+  if plan.rate is none { none } else { some(figure) }
 }
 
 spec fn PairFinding.reports(self, counts: PairTally, grid: Grid) -> Bool {
@@ -119,7 +138,7 @@ fn rank(pairs: [PairFinding]) -> List<PairFinding> {
   pairs.sorted_by(pair => (-pair.joint_seconds, -pair.joint_cells))
 }
 
-fn describe_pair(plan: Study, counts: PairTally) -> PairFinding {
+fn describe_pair(plan: Study, counts: PairTally, gauge: GaugeSums) -> PairFinding {
   claim result.reports(counts, plan.grid)
   claim result.areas.sum(found => found.joint_seconds) == counts.joint_seconds
   claim are_in_order(result.areas)
@@ -133,6 +152,8 @@ fn describe_pair(plan: Study, counts: PairTally) -> PairFinding {
     backup_seconds: counts.backup_seconds,
     shared_links: shared.keys().sorted().map(id => plan.mesh.link_name(id)),
     areas: describe_areas(plan, counts.causes),
+    yearly: if_rated(plan, yearly.of_pair(plan.mesh, counts.pair, counts.sums, gauge)),
+    promise: counts.pair.promise,
   }
 }
 

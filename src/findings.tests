@@ -100,7 +100,7 @@ fn Layout.area(self, block: Meters, shift: Squares) -> AreaFinding {
   plan = Study { ..town, mesh: Mesh { ..town.mesh, sites }, grid }
   faded = Map.of_pairs(List.filled_by(4, link => (LinkId(link), place(@spots[link], block, shift))))
   totals = Tally.of_trial(plan.mesh, grid, [Spell { start: 0, end: 1, faded }])
-  describe_pair(plan, totals.pairs[1]).areas[0]
+  describe_pair(plan, totals.pairs[1], totals.gauge).areas[0]
 }
 
 fn place(corner: Corner, block: Meters, shift: Squares) -> Point {

@@ -2,8 +2,10 @@
 import json
 import random
 import server/scenarios { CommandResult, run_command, start_command, write_file }
+import ./mesh { LinkId }
 import ./model
 import ./samples { adding, clinic, promises }
+import ./yearly_model
 
 fn with_tool(scene: fn()) {
   scenarios.run(main, autostart: false, () => {
@@ -98,7 +100,8 @@ fn counts_for(source: Str, seed: Int) -> findings.Findings {
 test "more fiber, or sites with no radio, change no count" (seed: Int, outposts: List<Outpost>)
     with scenarios {
   var rng = random.new(seed)
-  source = model.any_study(edit rng)
+  bare = model.any_study(edit rng)
+  source = each(bare, with_promises(bare, edit rng))
   if not source.contains(`"radio"`) { return }
   with_tool(() => {
     expect counts_for(with_outposts(source, outposts), seed) == counts_for(source, seed)
@@ -302,6 +305,90 @@ test "a rate of 0 is refused" with scenarios {
   stderr = "storm-trials: study.json: \"r001_mm_per_h\": must be above 0 and at most 10000\n"
   with_tool(() => {
     expect run_study(source) == CommandResult { exit_code: 1, stderr }
+  })
+}
+
+const surgery: Str = embed "../test/surgery.json"
+const surgery_dry: Str = embed "../test/surgery-dry.json"
+
+test "with too few wet cells, the JSON's yearly figures are null" with scenarios {
+  input = surgery.replace(`"r001_mm_per_h": 42`, `"r001_mm_per_h": 160`)
+  with_tool(() => {
+    expect run_command("- --cells 3 --seed 1 --json", input: input)
+      == CommandResult { stdout: surgery_dry }
+  })
+}
+
+test "the JSON's yearly figures have their names, and no promise has a null verdict"
+    with scenarios {
+  with_tool(() => {
+    found = json.parse(run_command("- --cells 150 --json", input: promises).stdout)
+    library = found.at("pairs").item(3).at("yearly")
+    expect library.entries().map(member => "{member.name}").join(" ")
+      == "primary_minutes backup_minutes joint_minutes low_minutes high_minutes storms "
+        + "availability_percent verdict"
+    expect List.filled_by(4, at => found.at("pairs").item(at).at("yearly").at("verdict").json())
+      == [`"broken"`, `"kept"`, `"unsure"`, "null"]
+  })
+}
+
+// Gives a made-up study a rate, and all but one of its pairs a promise. The model's floats can't
+// settle a tie, so only 0 and 100 are round numbers.
+fn with_promises(source: Str, edit rng: random.Rng) -> Text {
+  var promised: Text = source
+  for name in ["a", "b", "c"] {
+    percent = if rng.chance(0.8) { 100.0 - 0.1 * rng.float() } else { 100.0 * F64(rng.below(2)) }
+    promised = promised.replace("\"{name}\",", "\"{name}\", \"promise_percent\": {percent},")
+  }
+
+  promised.replace(`"storms"`, "\"r001_mm_per_h\": {1.0 + 60.0 * rng.float()}, \"storms\"")
+}
+
+fn findings_for(source: Str, seed: Int, count: Few) -> findings.Findings {
+  outcome = run_command("- --json --seed={seed} --cells 80 --workers {count}", input: source)
+  json.decode<findings.Findings>(outcome.stdout)
+}
+
+test "the yearly figures for any small study are the model's" (seed: Int, count: Few)
+    with scenarios {
+  set_time_limit(120s)
+  var rng = random.new(seed)
+  source = with_promises(model.any_study(edit rng), edit rng)
+  plan = study.parse(source)
+  expected = yearly_model.run(plan, seed, 80)
+  with_tool(() => {
+    found = findings_for(source, seed, count)
+    expect found.wet_cells == expected.wet_cells()
+    for id, link in plan.mesh.links {
+      listed = found.links.first_where(other => other.name == link.name) else panic("it's listed")
+      some(minutes) = listed.yearly_minutes else panic("the study has a rate")
+      expect (minutes is none) == (expected.wet_cells() < 30)
+      expect yearly_model.is_near(minutes else continue, expected.route_minutes([LinkId(id)]))
+    }
+
+    for pair in plan.mesh.pairs {
+      listed = found.pairs.first_where(other => other.name == pair.name) else panic("it's listed")
+      some(year) = listed.yearly else panic("the study has a rate")
+      expect (year is none) == (expected.wet_cells() < 30)
+      expect yearly_model.are_near(year else continue, expected.figures(pair))
+    }
+  })
+}
+
+test "the rate and promises change no count, and the workers no figure" (seed: Int, count: Few)
+    with scenarios {
+  set_time_limit(120s)
+  var rng = random.new(seed)
+  bare = model.any_study(edit rng)
+  source = with_promises(bare, edit rng)
+  with_tool(() => {
+    var found = findings_for(source, seed, count)
+    expect found == findings_for(source, seed, 1)
+
+    found.wet_cells = none
+    for edit pair in found.pairs { pair.yearly = none }
+    for edit link in found.links { link.yearly_minutes = none }
+    expect found == findings_for(bare, seed, 1)
   })
 }
 

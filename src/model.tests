@@ -43,7 +43,7 @@ pub fn findings_of(plan: Study, seed: Int, cells: Int) -> Findings {
 }
 
 // The circle around the sites that are at an end of a radio link, or around all if none is.
-fn city_of(network: Mesh) -> City {
+pub fn city_of(network: Mesh) -> City {
   var places = network.sites.map(site => site.at)
   radios = network.links.filter(link => link.medium is not :fiber)
   if not radios.is_empty() {

@@ -19,6 +19,10 @@ pub fn loss(link: Link, law: PowerLaw, cell: Cell, second: Int) -> F64 {
   db
 }
 
+pub fn rain_on(place: Point, cell: Cell, second: Int) -> F64 {
+  rain_rate(cell, place - (cell.start + cell.km_per_second.scale(F64(second))))
+}
+
 fn rain_rate(cell: Cell, offset: Point) -> F64 {
   depth = 1.0 - offset.length_squared() / (cell.radius_km * cell.radius_km)
   if depth <= 0.0 { return 0.0 }
