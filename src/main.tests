@@ -311,6 +311,48 @@ test "a rate of 0 is refused" with scenarios {
 const surgery: Str = embed "../test/surgery.json"
 const surgery_dry: Str = embed "../test/surgery-dry.json"
 
+const promises_report: Str = embed "../test/promises.txt"
+
+test "a promise is kept, broken or unsure, and the exit code is 0" with scenarios {
+  with_tool(() => {
+    expect run_command("- --cells 150 --seed 1", input: promises)
+      == CommandResult { stdout: promises_report }
+  })
+}
+
+const depot: Str = embed "../test/depot.json"
+const depot_report: Str = embed "../test/depot.txt"
+
+test "a pair that never failed may yet do so, unless a route is all fiber" with scenarios {
+  with_tool(() => {
+    expect run_command("- --cells 150 --seed 2 --workers 3", input: depot)
+      == CommandResult { stdout: depot_report }
+  })
+}
+
+const surgery_75: Str = embed "../test/surgery-75.txt"
+const surgery_76: Str = embed "../test/surgery-76.txt"
+
+test "the 30th wet cell brings the yearly figures" with scenarios {
+  with_tool(() => {
+    expect run_command("- --cells 75 --seed 3", input: surgery)
+      == CommandResult { stdout: surgery_75 }
+    expect run_command("- --cells 76 --seed 3", input: surgery)
+      == CommandResult { stdout: surgery_76 }
+  })
+}
+
+const shed: Str = embed "../test/shed.json"
+const shed_report: Str = embed "../test/shed.txt"
+
+test "nothing is down for more than the whole year" with scenarios {
+  set_time_limit(120s)
+  with_tool(() => {
+    expect run_command("- --cells 6000 --seed 1", input: shed)
+      == CommandResult { stdout: shed_report }
+  })
+}
+
 test "with too few wet cells, the JSON's yearly figures are null" with scenarios {
   input = surgery.replace(`"r001_mm_per_h": 42`, `"r001_mm_per_h": 160`)
   with_tool(() => {

@@ -1,6 +1,7 @@
 // Lays out the findings as plain text. Names only appear in tables, which make them safe to print.
 import unicode
 import ./findings { AreaFinding, Findings, PairFinding }
+import ./yearly { Yearly, min_wet_cells }
 
 // Shows each pair's `areas_shown` worst areas, and adds up the rest on one line.
 pub fn as_text(found: Findings, areas_shown: Int) -> Text {
@@ -8,6 +9,7 @@ pub fn as_text(found: Findings, areas_shown: Int) -> Text {
   sections = [
     "{heading}, seed {found.seed}\n",
     pair_section(found),
+    yearly_section(found),
     shared_link_section(found),
     area_section(found, areas_shown),
     link_section(found),
@@ -33,6 +35,44 @@ fn pair_section(found: Findings) -> Text {
     [:left, :right, :right, :right, :right, :right, :right],
     rows,
   )
+}
+
+fn yearly_section(found: Findings) -> Text {
+  (some(wet_cells), some(rate)) = (found.wet_cells, found.rate) else return ""
+  basis = "{wet_cells.with_noun("wet cell")} at {rate.without_exponent()} mm/h"
+  if wet_cells < min_wet_cells {
+    return "No yearly figures: {basis}, and {min_wet_cells} are needed\n"
+  }
+
+  rows = found.pairs.map(pair => {
+    some(some(year)) = pair.yearly else panic("with enough wet cells, every pair has figures")
+    yearly_row(pair, year)
+  })
+
+  section(
+    "Outage minutes a year, from {basis}",
+    [
+      "Pair", "Primary", "Backup", "Joint", "Low", "High", "Storms a year", "Availability",
+      "Promise", "Verdict",
+    ],
+    [:left, :right, :right, :right, :right, :right, :right, :right, :right],
+    rows,
+  )
+}
+
+fn yearly_row(pair: PairFinding, year: Yearly) -> List<Text> {
+  [
+    pair.name,
+    two_decimals(year.primary_minutes),
+    two_decimals(year.backup_minutes),
+    two_decimals(year.joint_minutes),
+    two_decimals(year.low_minutes),
+    two_decimals(year.high_minutes),
+    two_decimals(year.storms),
+    availability(year.availability_percent),
+    if pair.promise is some(promise) { "{promise.without_exponent()}%" } else { "-" },
+    year.verdict?.name else "-",
+  ]
 }
 
 fn shared_link_section(found: Findings) -> Text {
@@ -79,18 +119,21 @@ fn other_areas_row(pair: PairFinding, others: [AreaFinding]) -> List<Text> {
 }
 
 fn link_section(found: Findings) -> Text {
-  rows: List<List<Text>> = found.links.map(link => [
-    link.name,
-    link.outage_seconds.with_commas(),
-    percent(link.outage_seconds, found.trial_seconds),
-  ])
+  var header: List<Text> = ["Link", "Outage", "Of trials"]
+  if found.links.any(link => link.yearly_minutes is some(some(_))) { header.push("Minutes a year") }
 
-  section(
-    "Outage seconds by link, worst first",
-    ["Link", "Outage", "Of trials"],
-    [:left, :right, :right],
-    rows,
-  )
+  rows = found.links.map(link => {
+    var row: List<Text> = [
+      link.name,
+      link.outage_seconds.with_commas(),
+      percent(link.outage_seconds, found.trial_seconds),
+    ]
+
+    if link.yearly_minutes is some(some(minutes)) { row.push(two_decimals(minutes)) }
+    row
+  })
+
+  section("Outage seconds by link, worst first", header, [:left, :right, :right, :right], rows)
 }
 
 // A section with no rows is left out.
@@ -107,4 +150,18 @@ fn percent(part: Int, whole: Int) -> Text {
   if part > 0 and value < 0.01 { return "<0.01%" }
   if part < whole and value > 99.99 { return ">99.99%" }
   "{value.to_fixed(2)}%"
+}
+
+fn two_decimals(amount: F64) -> Text {
+  if 0.0 < amount < 0.01 { return "<0.01" }
+  fixed = amount.to_fixed(2)
+  whole = fixed[..fixed.size - 3].to_int() else panic("a yearly figure fits in an Int")
+  "{whole.with_commas()}{fixed.last_bytes(3)}"
+}
+
+// Rounds down by cutting digits off, since multiplying first would take 99.9998 to 99.9997.
+fn availability(value: F64) -> Text {
+  digits = value.without_exponent()
+  (whole, fraction) = digits.cut('.')
+  "{whole}.{(fraction else "").first_bytes(4).pad_end(4, '0')}%"
 }

@@ -82,3 +82,44 @@ test percent {
   99_999, 100_000 => ">99.99%"
   5, 5            => "100.00%"
 }
+
+test "minutes and storms have two decimals, and a few are never shown as none" {
+  expect [0.0, 1e-9, 0.00999, 0.01, 6.126, 999.996, 525_600.0].map(amount => two_decimals(amount))
+    == ["0.00", "<0.01", "<0.01", "0.01", "6.13", "1,000.00", "525,600.00"]
+}
+
+test "availability is rounded down" {
+  expect [0.0, 1e-9, 99.5, 99.99999999999, 100.0].map(value => availability(value))
+    == ["0.0000%", "0.0000%", "99.5000%", "99.9999%", "100.0000%"]
+}
+
+test "an availability that has just four decimals keeps them" {
+  for units in 990_000..1_000_000 {
+    expect availability(F64(units) / 10_000.0) == "99.{(units % 10_000).zero_pad(4)}%"
+  }
+}
+
+test "the rate and a promise keep all their digits" {
+  year = Yearly {
+    primary_minutes: 0.0,
+    backup_minutes: 0.0,
+    joint_minutes: 0.0,
+    low_minutes: 0.0,
+    high_minutes: 0.0,
+    storms: 0.0,
+    availability_percent: 100.0,
+    verdict: :kept,
+  }
+
+  (promise, shown) = each((99.9999999999999, "99.9999999999999%"), (1e-8, "0.00000001%"))
+  pairs = [PairFinding { ..school, yearly: some(some(year)), promise }]
+  text = as_text(Findings { ..sample, pairs, wet_cells: 1200, rate: 1.25e-7 }, 3)
+  expect text.contains("from 1,200 wet cells at 0.000000125 mm/h\n")
+  expect text.contains(" {shown}  kept\n")
+}
+
+test "a study with no pairs is still told that it has too few wet cells" {
+  found = Findings { ..sample, pairs: [], links: [], wet_cells: 1, rate: 42.0 }
+  expect as_text(found, 3)
+    .ends_with("\nNo yearly figures: 1 wet cell at 42 mm/h, and 30 are needed\n")
+}
