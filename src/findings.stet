@@ -85,6 +85,11 @@ pub fn summarize(plan: Study, seed: Int, totals: Tally) -> Findings {
     0 <= pair.joint_seconds <= min(pair.primary_seconds, pair.backup_seconds)
   }
 
+  // Each pair's verdict is on its own promise, and goes by its own range.
+  claim every pair in result.pairs {
+    if pair.yearly is some(some(year)) { year.is_sound(pair.promise) }
+  }
+
   // A pair's areas add up to its joint seconds.
   claim every pair in result.pairs {
     pair.areas.sum(found => found.joint_seconds) == pair.joint_seconds and are_in_order(pair.areas)
@@ -118,6 +123,7 @@ spec fn PairFinding.reports(self, counts: PairTally, grid: Grid) -> Bool {
     and @joint_cells == counts.joint_cells
     and @primary_seconds == counts.primary_seconds
     and @backup_seconds == counts.backup_seconds
+    and identical(@promise, counts.pair.promise)
     and every found in @areas { found.is_from(counts.causes, grid) }
 }
 
@@ -142,6 +148,7 @@ fn describe_pair(plan: Study, counts: PairTally, gauge: GaugeSums) -> PairFindin
   claim result.reports(counts, plan.grid)
   claim result.areas.sum(found => found.joint_seconds) == counts.joint_seconds
   claim are_in_order(result.areas)
+  claim if result.yearly is some(some(year)) { year.is_sound(result.promise) }
 
   shared = Set.of(counts.pair.primary).intersection(Set.of(counts.pair.backup))
   PairFinding {

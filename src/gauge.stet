@@ -16,6 +16,11 @@ pub const no_reading = Reading { seconds: 0, weight: Integer.from_int(0) }
 const weight_units_per_km = 2.0.powi(59)
 
 pub fn read(rate: Rate?, city: City, cell: Cell) -> Reading {
+  claim if rate is some(limit) {
+    result.seconds == range_list(0, cell.seconds)
+      .count(second => { cell.rate_at(city.center - cell.center_at(second)) > limit })
+  }
+
   mm_per_h = rate else return no_reading
   var seconds: Size = 0
   for second in 0..cell.seconds {

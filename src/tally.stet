@@ -76,6 +76,7 @@ spec fn PairTally.is_total_of(self, one: PairTally, other: PairTally) -> Bool {
     and @backup_seconds == one.backup_seconds + other.backup_seconds
     and @joint_seconds == one.joint_seconds + other.joint_seconds
     and @joint_cells == one.joint_cells + other.joint_cells
+    and @sums.is_total_of(one.sums, other.sums)
     and every cause: Cause { @charged(cause) == one.charged(cause) + other.charged(cause) }
 }
 
@@ -112,6 +113,7 @@ pub type Tally {
 }
   // It has each of those spells' seconds once, and no others.
   claim @is_sum_of(@spells)
+  claim @link_sums.size == @link_seconds.size
 
   // Nothing is down for longer than the trials lasted.
   claim every down in @link_seconds { 0 <= down <= @seconds }
@@ -162,6 +164,7 @@ pub fn Tally.of_trial(
     }
   })
 
+  prove every counts in pairs { counts.is_sum_of(spells) }
   Tally {
     trials: 1,
     seconds: spells.sum(spell => spell.seconds()),
@@ -203,6 +206,10 @@ pub fn Tally.add(edit self, other: Tally) {
   claim @trials == old @trials + other.trials and identical(@spells, old @spells + other.spells)
   claim @link_seconds.size == (old @link_seconds).size and @pairs.size == (old @pairs).size
   claim every at, before in old @pairs { @pairs[at].is_total_of(before, other.pairs[at]) }
+  claim @gauge.is_total_of(old @gauge, other.gauge)
+  claim every link, before in old @link_sums {
+    @link_sums[link].value() == before.value() + other.link_sums[link].value()
+  }
 
   @trials += other.trials
   @seconds += other.seconds

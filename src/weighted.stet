@@ -10,6 +10,8 @@ pub const zero = Integer.from_int(0)
 
 // Most of a trial's sums are 0, and skipping those saves a copy while the ledger is locked.
 pub fn add_to(edit sum: Integer, more: Integer) {
+  claim sum.value() == (old sum).value() + more.value()
+
   if not more.is_zero() { sum = sum.add(more) }
 }
 
@@ -26,7 +28,15 @@ pub fn GaugeSums.of_trial(reading: Reading) -> GaugeSums {
   GaugeSums { wet_cells: Int(reading.seconds > 0), seconds, squares: seconds.mul(seconds) }
 }
 
+pub spec fn GaugeSums.is_total_of(self, one: GaugeSums, other: GaugeSums) -> Bool {
+  @wet_cells == one.wet_cells + other.wet_cells
+    and @seconds.value() == one.seconds.value() + other.seconds.value()
+    and @squares.value() == one.squares.value() + other.squares.value()
+}
+
 pub fn GaugeSums.add(edit self, other: GaugeSums) {
+  claim @is_total_of(old self, other)
+
   @wet_cells += other.wet_cells
   add_to(edit @seconds, other.seconds)
   add_to(edit @squares, other.squares)
@@ -40,11 +50,15 @@ pub type PairSums {
   pub readonly joint_squares: Integer = zero,   // Σ(w·s)²
   pub readonly joint_by_gauge: Integer = zero,  // Σ(w·s × w·g)
 }
+  // However the trials are weighted, a pair is never down for longer than either of its routes.
+  claim 0 <= @joint.value() <= min(@primary.value(), @backup.value())
 
 pub fn PairSums.new() -> PairSums { PairSums {} }
 
 // The numbers are the trial's outage seconds.
 pub fn PairSums.of_trial(reading: Reading, primary: Int, backup: Int, joint: Int) -> PairSums {
+  proved require 0 <= joint <= min(primary, backup)
+
   weight = reading.weight
   weighted_joint = weight.mul_int(joint)
   PairSums {
@@ -57,7 +71,18 @@ pub fn PairSums.of_trial(reading: Reading, primary: Int, backup: Int, joint: Int
   }
 }
 
+pub spec fn PairSums.is_total_of(self, one: PairSums, other: PairSums) -> Bool {
+  @primary.value() == one.primary.value() + other.primary.value()
+    and @backup.value() == one.backup.value() + other.backup.value()
+    and @joint.value() == one.joint.value() + other.joint.value()
+    and @storms.value() == one.storms.value() + other.storms.value()
+    and @joint_squares.value() == one.joint_squares.value() + other.joint_squares.value()
+    and @joint_by_gauge.value() == one.joint_by_gauge.value() + other.joint_by_gauge.value()
+}
+
 pub fn PairSums.add(edit self, other: PairSums) {
+  claim @is_total_of(old self, other)
+
   add_to(edit @primary, other.primary)
   add_to(edit @backup, other.backup)
   add_to(edit @joint, other.joint)

@@ -10,6 +10,8 @@ pub const min_wet_cells = 30
 const minutes_per_year = 525_600.0
 const minutes_per_percent = 5256
 
+type Amount = F64 where 0.0 <= it <= F64.max_value()
+
 pub type Verdict = kept | broken | unsure
 
 pub data Yearly {
@@ -22,8 +24,20 @@ pub data Yearly {
   availability_percent: F64,
   verdict: Verdict?,
 }
+  // PairSums proves this of the exact sums, but no proof can see into `divide_to_float`.
+  where joint_minutes <= min(primary_minutes, backup_minutes)
 
 pub Yearly is Json { writes_null = true }
+
+// The joint minutes lie in their range, and the verdict goes by the whole of it.
+pub spec fn Yearly.is_sound(self, promise: Promise?) -> Bool {
+  0.0 <= @low_minutes <= @joint_minutes <= @high_minutes <= 525_600.0 and match promise {
+    none => @verdict is none
+    some(percent) => @verdict is not none
+      and (@verdict == :kept) == (@high_minutes <= allowed_minutes(percent))
+      and (@verdict == :broken) == (@low_minutes > allowed_minutes(percent))
+  }
+}
 
 // Returns none if there are too few wet cells.
 pub fn of_link(sum: Integer, gauge: GaugeSums) -> F64? {
@@ -33,14 +47,22 @@ pub fn of_link(sum: Integer, gauge: GaugeSums) -> F64? {
 
 // Returns none if there are too few wet cells.
 pub fn of_pair(network: Mesh, pair: Pair, sums: PairSums, gauge: GaugeSums) -> Yearly? {
+  claim (result is none) == (gauge.wet_cells < 30)
+  claim if result is some(year) { year.is_sound(pair.promise) }
+
+  // Nobody is told that a promise is kept when the joint minutes break it, or the other way around.
+  claim if result is some(year) and pair.promise is some(promise) {
+    (if year.verdict == :kept { year.joint_minutes <= allowed_minutes(promise) })
+      and if year.verdict == :broken { year.joint_minutes > allowed_minutes(promise) }
+  }
+
   if gauge.wet_cells < min_wet_cells { return none }
 
   // Rain can't take down a route with no radio, so no outage was missed, and High comes to 0.
   can_fail = network.has_radio(pair.primary) and network.has_radio(pair.backup)
   missed = if can_fail { missed_minutes(gauge) } else { 0.0 }
   joint = minutes(sums.joint, gauge)
-  error = error_minutes(sums, gauge)
-  (low, high) = (within_year(joint - error), within_year(joint + error + missed))
+  (low, high) = range_around(joint, error_minutes(sums, gauge), missed)
   Yearly {
     primary_minutes: within_year(minutes(sums.primary, gauge)),
     backup_minutes: within_year(minutes(sums.backup, gauge)),
@@ -53,20 +75,27 @@ pub fn of_pair(network: Mesh, pair: Pair, sums: PairSums, gauge: GaugeSums) -> Y
   }
 }
 
+// Returns Low and High.
+fn range_around(joint: Amount, error: Amount, missed: Amount) -> (F64, F64) {
+  claim 0.0 <= result.0 <= within_year(joint) <= result.1 <= 525_600.0
+
+  (within_year(joint - error), within_year(joint + error + missed))
+}
+
 fn within_year(amount: F64) -> F64 { amount.clamp(0.0, minutes_per_year) }
 
 // 52.56 × q
-fn minutes(sum: Integer, gauge: GaugeSums) -> F64 {
+fn minutes(sum: Integer, gauge: GaugeSums) -> Amount {
   divide(sum.mul_int(minutes_per_percent), gauge.seconds.mul_int(100))
 }
 
 // 3 × 52.56 / the wet cells, for rare outages that the run missed.
-fn missed_minutes(gauge: GaugeSums) -> F64 {
+fn missed_minutes(gauge: GaugeSums) -> Amount {
   divide(Integer.from_int(3 * minutes_per_percent), Integer.from_int(gauge.wet_cells).mul_int(100))
 }
 
 // 1.96 × 52.56 × √(Σ(w·s − q·w·g)²) / Σ(w·g). No trial knows q, so the square is multiplied out.
-fn error_minutes(sums: PairSums, gauge: GaugeSums) -> F64 {
+fn error_minutes(sums: PairSums, gauge: GaugeSums) -> Amount {
   (joint, wet) = (sums.joint, gauge.seconds)  // q is joint / wet.
   scatter = sums.joint_squares.mul(wet.pow(2))
     .sub(sums.joint_by_gauge.mul(joint).mul(wet).mul_int(2))
@@ -83,7 +112,7 @@ fn availability_percent(joint: Integer, gauge: GaugeSums) -> F64 {
 
 // (100 − promise) × 5,256, by the promise's decimal digits. As floats, 100 − 99.9997 is under
 // 0.0003.
-fn allowed_minutes(promise: Promise) -> F64 {
+fn allowed_minutes(promise: Promise) -> Amount {
   (digits, exponent) = promise.decimal_digits() else panic("a promise is finite")
   ten = Integer.from_int(10)
   scale = ten.pow(max(-exponent, 0))
@@ -94,8 +123,6 @@ fn allowed_minutes(promise: Promise) -> F64 {
 fn judge(low: F64, high: F64, allowed: F64) -> Verdict {
   if high <= allowed { :kept } else if low > allowed { :broken } else { :unsure }
 }
-
-type Amount = F64 where 0.0 <= it <= F64.max_value()
 
 fn divide(dividend: Integer, divisor: Integer) -> Amount {
   dividend.divide_to_float(divisor) else panic("a wet cell has some weight")
