@@ -85,6 +85,11 @@ pub fn summarize(plan: Study, seed: Int, totals: Tally) -> Findings {
     0 <= pair.joint_seconds <= min(pair.primary_seconds, pair.backup_seconds)
   }
 
+  // Every pair has yearly figures if there's a rate and there are enough wet cells.
+  claim every pair in result.pairs {
+    (pair.yearly is some(some(_))) == (plan.rate is not none and totals.gauge.wet_cells >= 30)
+  }
+
   // Each pair's verdict is on its own promise, and goes by its own range.
   claim every pair in result.pairs {
     if pair.yearly is some(some(year)) { year.is_sound(pair.promise) }
@@ -148,6 +153,7 @@ fn describe_pair(plan: Study, counts: PairTally, gauge: GaugeSums) -> PairFindin
   claim result.reports(counts, plan.grid)
   claim result.areas.sum(found => found.joint_seconds) == counts.joint_seconds
   claim are_in_order(result.areas)
+  claim (result.yearly is some(some(_))) == (plan.rate is not none and gauge.wet_cells >= 30)
   claim if result.yearly is some(some(year)) { year.is_sound(result.promise) }
 
   shared = Set.of(counts.pair.primary).intersection(Set.of(counts.pair.backup))
