@@ -25,11 +25,48 @@ The first run takes about two seconds, and prints these among its tables:
 
 *Cells* is how many of the cells caused a joint outage. *Overlap* is the share of the better route's
 outage in which the other was down too, so 100% means that the worse route never helped. *Of trials*
-is a share of the time that a cell was over the city, and isn't a yearly availability.
+is a share of the time that a cell was over the city, and isn't a yearly availability. For that, see
+[Minutes a year, and promises](#minutes-a-year-and-promises).
 
 `--help` lists the options. The exit code is 1 for a mistake in the study, 2 for a wrong option or a
 file that can't be read, and 3 if the report couldn't be written. On four cores, 2,000 cells over a
 mesh of 1,000 radio links take about a minute.
+
+## Minutes a year, and promises
+Give the study `r001_mm_per_h`, the rain rate that your city exceeds for 0.01% of a year, and the
+report scales the trials to a year. Give a pair a `promise_percent`, and it's judged too.
+
+    tmp/storm-trials examples/promises.json
+
+The default 2,000 cells add this table to the report, and a last column of minutes for the links:
+
+    Outage minutes a year, from 645 wet cells at 42 mm/h
+    Pair      Primary  Backup  Joint    Low   High  Storms a year  Availability  Promise  Verdict
+    Surgery     46.63   59.17  24.71  23.18  26.49          10.07      99.9952%  99.999%  broken
+    Pharmacy    46.63   59.17  24.71  23.18  26.49          10.07      99.9952%   99.99%  kept
+    School      13.75   12.90   4.31   3.47   5.39           2.74      99.9991%  99.999%  unsure
+    Library     12.90   13.75   4.31   3.47   5.39           2.74      99.9991%        -  -
+
+*Primary*, *Backup* and *Joint* are minutes a year, and *Low* to *High* is a 95% range for the joint
+minutes. *Storms a year* counts those that take out both routes at once. A promise of 99.999% allows
+5.256 minutes. It's `kept` if High is at most that, `broken` if Low is above it, and otherwise
+`unsure`. A verdict never changes the exit code.
+
+More cells narrow the range. With `--cells 20000`, School's is 4.23 to 4.81, and its promise is kept.
+
+**The range covers luck alone.** It doesn't cover storm parameters that are unlike your city's rain,
+or any fault in the model. So check the links' minutes a year against their link budgets before you
+rely on a verdict.
+
+A cell is *wet* if it rains harder than the rate on a gauge at the center of the circle that's
+described below. The gauge's seconds stand for 52.56 minutes a year, and outages are scaled to match,
+by the formulas in [NOTES.md](NOTES.md). With fewer than 30 wet cells there are no figures or
+verdicts, so run more cells, and check that your storms can exceed the rate.
+
+With the rate, the JSON gains `wet_cells`, each link's `yearly_minutes` and each pair's `yearly`. That
+holds `primary_minutes`, `backup_minutes`, `joint_minutes`, `low_minutes`, `high_minutes`, `storms`,
+`availability_percent` and `verdict`, which is null without a promise. Its numbers aren't rounded.
+With too few wet cells, `yearly` and `yearly_minutes` are null.
 
 ## The study file
 It's JSON, as in [examples/harbor.json](examples/harbor.json).
@@ -38,9 +75,10 @@ It's JSON, as in [examples/harbor.json](examples/harbor.json).
 |-|-|
 | `sites` | Each has a `name`, and `x_km` and `y_km`, east and north of any origin |
 | `links` | Each has a `name`, the sites `from` and `to`, and a `kind` of `radio` or `fiber`. A radio link has `ghz`, `margin_db` and a `polarization` of `horizontal` (the default) or `vertical` |
-| `pairs` | Each has a `name`, and a `primary` and a `backup` route, which list their links in order |
+| `pairs` | Each has a `name`, and a `primary` and a `backup` route, which list their links in order. It may have a `promise_percent` of 0 to 100, if the study has `r001_mm_per_h` |
 | `storms` | `radius_km`, `core_mm_per_h`, `speed_km_per_h` and `heading_degrees` each have a `min` and a `max`, between which a cell draws evenly. A heading of 90 goes east, and by default cells go any way. `roughness` is 0 to 1, or 0.5 by default |
 | `area_km` | The side of a shared area's square, 1 by default |
+| `r001_mm_per_h` | The rain rate that the city exceeds for 0.01% of a year, above 0 and at most 10,000. Without it there are no yearly figures |
 
 A pair's two routes must run between the same two different sites, or the study is refused. Either
 may be listed from either end. If a customer is served from two hubs, put a fiber link between the
@@ -64,7 +102,8 @@ These are proved, for any run that finishes. No proof rules out a crash.
 
 - **The study.** Each link has the ends, radio and margin that you gave it, and each route has the
   links that you named. In a study that's accepted, each pair's routes join the same two different
-  sites. The trials get the `storms` and `area_km` that were read from the file.
+  sites, and there's no promise without the rate. The trials get the `storms`, `area_km`, rate and
+  promises that were read from the file.
 - **The cells.** A cell's size, core rate, speed and heading come from the storm parameters, the seed
   and the trial's number, and it has your roughness. No radio link has an end outside the circle that
   the cells are aimed at. If there's a radio link, adding a fiber link or a site with no radio link
@@ -80,6 +119,16 @@ These are proved, for any run that finishes. No proof rules out a crash.
   hot spots, where the rain on them is hardest, are nearest each other.
 - **The ranking.** Every link and pair is listed with its own seconds, worst first. A pair's areas are
   worst first too, and add up to its joint seconds.
+- **Yearly figures.** A trial's gauge seconds are those with the cell's rain on the circle's center
+  strictly above the rate. Its weighted sums are added to the totals with no rounding. Every pair has
+  figures just if there's a rate and there are 30 wet cells, and its joint minutes lie between Low and
+  High.
+- **Verdicts.** Each pair is judged on its own promise. That's `kept` exactly when High is at most the
+  minutes that it allows, and `broken` exactly when Low is above them. Working out those minutes is
+  only tested.
+
+That a pair's joint minutes never exceed either route's own is proved of the weighted sums. Once they're
+divided, it's checked for every pair in every run, which stops if it's false.
 
 These are only tested:
 
@@ -92,6 +141,9 @@ These are only tested:
   parameters, their tracks and their rain, a link's length and loss per kilometer, and the two
   shortcuts.
 - That adding a fiber link, or a site with no radio link, changes no count in the finished report.
+- The yearly formulas: the weights, the wet cells, the minutes, how wide the range is, the storms and
+  the availability.
+- That the rate and the promises change no count in the finished report.
 - Where an outage happened: the hot spots, the square between them and its nearest site.
 - The rest of the report: the links listed for an area, shared links, most ties, and the printing.
 
@@ -103,7 +155,10 @@ The main tests are these:
 - The whole JSON report is compared with a second-by-second model, on small made-up studies. The
   counts are also compared for 5,000 cells, and for cells that take hours. Both use the program's own
   cells and hot spots, which have separate tests, but the model works out its own circle.
-- A seed's results are the same for different numbers of workers, in simulated orders and on real
-  threads. On Linux, a script checks that the workers really do run at once, on large studies too.
+- The yearly figures are compared with the formulas in plain floats, on small made-up studies. Ties
+  between a range and a promise have their own tests.
+- A seed's results are the same for different numbers of workers, to the last digit of every yearly
+  figure, in simulated orders and on real threads. On Linux, a script checks that the workers really
+  do run at once, on large studies too.
 
 The P.838-3 coefficients haven't been compared with a published copy, nor the model with real rain.

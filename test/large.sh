@@ -12,6 +12,12 @@ sed -n '/^The first run/,/^\*Cells\*/s/^    //p' "$here/../README.md" | tr -s ' 
 tr -s ' ' < harbor | grep -Fx -f shown | diff shown -
 [ "$(grep -c '^Bank .* + ' harbor)" = 3 ]
 
+# The same goes for the example of promises.
+"$PROGRAM" "$here/../examples/promises.json" > promises
+sed -n '/^The default 2,000/,/^\*Primary\*/s/^    //p' "$here/../README.md" > shown
+[ "$(wc -l < shown)" -ge 6 ]
+grep -Fx -f shown promises | diff shown -
+
 # A site that's 400 km away on fiber only adds its link's row to the example's report.
 sed -e 's/"sites": \[/&{"name": "Far", "x_km": 400, "y_km": 0},/' \
   -e 's/"links": \[/&{"name": "haul", "from": "Exchange", "to": "Far", "kind": "fiber"},/' \
@@ -31,3 +37,9 @@ grep -q '"nearest_site"' alone
 "$PROGRAM" grid.json --cells 2 > text
 [ "$(sed -n '/^Link /,$p' text | grep -c '^[en][0-9]')" = 1012 ]
 [ "$(sed -n '/^Pair .*Overlap/,/^$/p' text | grep -c '^[0-9]')" = 400 ]
+
+# With a rate and promises, every pair has a verdict and every link its minutes.
+sed -e 's/"storms"/"r001_mm_per_h": 1, &/' -e 's/"primary"/"promise_percent": 99.99, &/' grid.json |
+  "$PROGRAM" - --cells 300 > text
+[ "$(grep -Ec ' 99.99%  (kept|broken|unsure)$' text)" = 400 ]
+[ "$(grep -Ec '^[en][0-9].*% +[<0-9,.]+$' text)" = 1012 ]

@@ -47,6 +47,7 @@ grid 40 1 1 > many-links.json
 grid 5 5000 1 > many-pairs.json
 grid 23 400 22 > long-routes.json
 grid 23 5000 8 > many-long-routes.json
+grid 5 5000 1 | sed 's/"storms"/"r001_mm_per_h": 42, &/' > many-yearly-figures.json
 grid 8 400 2 | sed 's/"storms"/"area_km": 0.01, &/' > small-areas.json
 grid 8 400 2 | sed 's/"min": 15, "max": 60/"min": 1, "max": 2/' > slow-cells.json
 for study in *.json; do expect_busy 3 "$study" --workers 3; done

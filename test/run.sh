@@ -12,6 +12,14 @@ for workers in 2 7 256; do
   "$PROGRAM" "$here/town.json" --cells 20000 --json --workers $workers | diff alone -
 done
 
+# That goes for the last digit of each yearly figure too.
+sed 's/"storms"/"r001_mm_per_h": 42, &/' "$here/town.json" > rated.json
+"$PROGRAM" rated.json --cells 20000 --json --workers 1 > alone
+grep -q '"high_minutes"' alone
+for workers in 2 7 256; do
+  "$PROGRAM" rated.json --cells 20000 --json --workers $workers | diff alone -
+done
+
 code=0
 "$PROGRAM" "$here/town.json" --cells 1 > /dev/full 2> err || code=$?
 [ "$code" = 3 ] || { echo "lost output gave exit code $code: $(cat err)"; exit 1; }
