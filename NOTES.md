@@ -1,7 +1,10 @@
 # Notes
 
 ## Open questions
-There are none.
+- **Should a study's own circle be allowed to leave out a radio link?** The ticket that added `circle`
+  says that it's used "wherever the sites are", but doesn't lift rule 9. A link outside the circle
+  misses storms that would hit it, so its pair could look safer than it is, and a broken promise could
+  be called kept. Widening the circle would break rule 13. So for now such a study is refused.
 
 ## Rules that must always hold
 1. A pair's joint outage seconds never exceed either route's own outage seconds.
@@ -20,6 +23,8 @@ There are none.
 11. A pair's yearly joint minutes lie between Low and High, and never exceed either route's own.
 12. The rate and the promises change no count that the report had, and every yearly figure is the
     same, to the last digit, for any number of workers.
+13. Two runs with the same circle, storms, seed and number of cells drive the same cells. So a link or
+    a pair that's the same in both has the same outage seconds in both reports.
 
 ## Other rules
 - A shared area is a square of a grid over the city. In a joint outage second, each faded link has a
@@ -32,6 +37,11 @@ There are none.
 - A hot spot is placed to within a meter. Very rarely a narrow peak of rain is missed, and the hot
   spot is at one that's almost as high.
 - A trial has the seconds in which its cell touches the circle that README.md describes.
+- A study's own `circle` is used as given, for the cells, the gauge and the weights, even if there's no
+  radio link. It doesn't move the grid. Fiber links, and sites with no radio link, may lie outside it.
+- A study is refused if a radio link, even one that's on no route, has an end outside its `circle`. An
+  end on the edge, to the nearest millimeter, is inside. That's checked after the pairs, and the
+  message names the first such link and how far it reaches from the center.
 - A run with more cells begins with the same ones.
 - Any site can be named as an area's nearest, even one with no radio link.
 - Each link of a route has to go on from the one before, in either direction. A route may pass
