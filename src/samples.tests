@@ -40,6 +40,11 @@ pub fn with_rate(source: [u8], mm_per_h: F64) -> List<u8> {
   source.replace(`"storms"`, "\"r001_mm_per_h\": {mm_per_h}, \"storms\"")
 }
 
+pub fn with_circle(source: Str, x_km: F64, y_km: F64, radius_km: F64) -> Text {
+  circle = "\{\"x_km\": {x_km}, \"y_km\": {y_km}, \"radius_km\": {radius_km}}"
+  source.replace(`"storms"`, "\"circle\": {circle}, \"storms\"")
+}
+
 // A customer who's served by radio from two hubs, which are joined by fiber.
 pub const clinic: Str = embed "../test/clinic.json"
 

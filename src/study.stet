@@ -13,6 +13,7 @@ pub data Invalid { message: Text }
 
 type Name = Text where not it.is_blank(), "can't be blank"
 type Coordinate = F64 where -20_000.0 <= it <= 20_000.0, "must be -20000 to 20000"
+type Radius = F64 where 0.01 <= it <= 1000.0, "must be 0.01 to 1000"
 type LinkNames = List<Text> where not it.is_empty(), "must name at least one link"
 type SiteEntries = List<SiteEntry> where not it.is_empty(), "must have at least one site"
 
@@ -23,8 +24,10 @@ data StudyFile {
   storms: Storms,
   area_km: SideKm = 1.0,
   r001_mm_per_h: Rate?,
+  circle: CircleEntry?,
 }
 
+data CircleEntry { x_km: Coordinate, y_km: Coordinate, radius_km: Radius }
 data SiteEntry { name: Name, x_km: Coordinate, y_km: Coordinate }
 data PairEntry { name: Name, primary: LinkNames, backup: LinkNames, promise_percent: Promise? }
 type LinkKind = radio | fiber
@@ -42,7 +45,14 @@ data LinkEntry {
 StudyFile is Json
 
 pub fn parse(source: [u8]) -> Study {
-  claim if succeeds { identical(result.city, City.of(result.mesh)) }
+  // The circle is the file's own, untouched, or else the one that's worked out from the sites.
+  claim if succeeds {
+    last json.decode_strict<StudyFile> returned given and match given.circle {
+      none => identical(result.city, City.of(result.mesh))
+      some(circle) => identical(result.city.center, Point { x: circle.x_km, y: circle.y_km })
+        and identical(result.city.radius_km, circle.radius_km)
+    }
+  }
 
   // The storms, the areas and the rate are the file's own.
   claim if succeeds {
@@ -59,11 +69,29 @@ pub fn parse(source: [u8]) -> Study {
   network = build_mesh(file)
   Study {
     mesh: network,
-    city: City.of(network),
+    city: if file.circle is some(circle) { build_city(circle, network) } else { City.of(network) },
     storms: file.storms,
     grid: Grid { side_km: file.area_km },
     rate: file.r001_mm_per_h,
   }
+}
+
+// A radio link outside the circle would miss storms, and look safer than it is. A wider circle
+// would have other cells than the ones that were asked for, so the study is refused.
+fn build_city(circle: CircleEntry, network: Mesh) -> City {
+  center = Point { x: circle.x_km, y: circle.y_km }
+  for link in network.links {
+    if link.medium is :fiber { continue }
+    reach_mm = mesh.whole_mm(max(mesh.distance(center, link.from), mesh.distance(center, link.to)))
+    if reach_mm > mesh.whole_mm(circle.radius_km) {
+      fail Invalid {
+        message: "link \"{link.name}\": a radio link must lie inside the circle, "
+          + "but this one reaches {reach_mm / mesh.mm_per_km} km from its center",
+      }
+    }
+  }
+
+  City { center, radius_km: circle.radius_km }
 }
 
 fn build_mesh(file: StudyFile) -> Mesh {
