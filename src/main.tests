@@ -451,3 +451,86 @@ test "a reader that goes away ends the tool with 141" with scenarios {
     expect process.wait_for_exit(1m) == 141
   })
 }
+
+const circle: Str = embed "../examples/circle.json"
+const circle_report: Str = embed "../test/circle.txt"
+const circle_depot_report: Str = embed "../test/circle-depot.txt"
+
+test "on a study's own circle, a new radio customer changes nobody else's figures" with scenarios {
+  var grown = adding(circle, "sites", [`{"name": "Depot", "x_km": 3.4, "y_km": -1.9}`])
+  grown = adding(grown, "links", [
+    `{"name": "depot-east", "from": "Depot", "to": "East", "kind": "radio", "ghz": 38, "margin_db": 34}`,
+    `{"name": "depot-school", "from": "Depot", "to": "School", "kind": "radio", "ghz": 23, "margin_db": 28}`,
+    `{"name": "school-duct", "from": "School", "to": "East", "kind": "fiber"}`,
+  ])
+
+  grown = adding(grown, "pairs", [
+    `{"name": "Depot", "primary": ["depot-east"], "backup": ["depot-school", "school-duct"], "promise_percent": 99.99}`,
+  ])
+
+  with_tool(() => {
+    expect run_command("- --cells 200 --seed 1", input: circle)
+      == CommandResult { stdout: circle_report }
+    expect run_command("- --cells 200 --seed 1 --workers 3", input: grown)
+      == CommandResult { stdout: circle_depot_report }
+  })
+}
+
+const circle_findings: Str = embed "../test/circle-findings.json"
+
+test "a circle leaves the JSON's form, and the grid, as they were" with scenarios {
+  input = circle
+    .replace(
+      `"x_km": 0.5, "y_km": -0.25, "radius_km": 4`,
+      `"x_km": -1, "y_km": 1, "radius_km": 5.5`,
+    )
+    .replace(`"r001_mm_per_h": 42,`, "")
+    .replace(`, "promise_percent": 99.999`, "")
+  with_tool(() => {
+    expect run_command("- --cells 40 --seed 2 --json", input: input)
+      == CommandResult { stdout: circle_findings }
+  })
+}
+
+const ducts: Str = embed "../test/ducts.json"
+
+test "a study with no radio link has its own circle too" with scenarios {
+  stdout = """
+    12 cells, 13,208 trial seconds, seed 1
+
+    Outage seconds by pair, worst first
+    Pair  Joint  Of trials  Cells  Primary  Backup  Overlap
+    Hubs      0      0.00%      0        0       0        -
+
+    Outage seconds by link, worst first
+    Link        Outage  Of trials
+    north-duct       0      0.00%
+    south-duct       0      0.00%
+
+    """
+
+  with_tool(() => { expect run_study(ducts) == CommandResult { stdout } })
+}
+
+test "a circle with a field that's out of range or missing is refused" with scenarios {
+  with_tool(() => {
+    expect run_study(ducts.replace(`"radius_km": 8`, `"radius_km": 1000.5`)) == CommandResult {
+      exit_code: 1,
+      stderr: "storm-trials: study.json: \"circle.radius_km\": must be 0.01 to 1000\n",
+    }
+
+    expect run_study(ducts.replace(`"y_km": 0, `, "")) == CommandResult {
+      exit_code: 1,
+      stderr: "storm-trials: study.json: \"circle.y_km\": is needed\n",
+    }
+  })
+}
+
+test "a circle that leaves out a radio link gives no report" with scenarios {
+  stderr = "storm-trials: study.json: link \"clinic-west\": a radio link must lie inside the "
+    + "circle, but this one reaches 2.657536 km from its center\n"
+  with_tool(() => {
+    expect run_study(circle.replace(`"radius_km": 4`, `"radius_km": 2.5`))
+      == CommandResult { exit_code: 1, stderr }
+  })
+}
