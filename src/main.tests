@@ -5,6 +5,7 @@ import server/scenarios { CommandResult, run_command, start_command, write_file 
 import ./mesh { LinkId }
 import ./model
 import ./samples { adding, clinic, promises }
+import ./storm { City }
 import ./yearly_model
 
 fn with_tool(scene: fn()) {
@@ -55,14 +56,21 @@ const town_findings: Str = embed "../test/town-findings.json"
 
 type Few = Int where 1 <= it <= 5
 
+// Tries a made-up study both as it is and with a circle of its own, which is returned too.
+fn with_or_without_circle(source: Str, edit rng: random.Rng) -> (Text, City?) {
+  if each(true, false) { return (source, none) }
+  city = model.any_circle(study.parse(source).mesh, edit rng)
+  (samples.with_circle(source, city.center.x, city.center.y, city.radius_km), city)
+}
+
 test "the findings for any small study are the model's" (seed: Int, cells: Few, count: Few)
     with scenarios {
   var rng = random.new(seed)
-  source = model.any_study(edit rng)
+  (source, city) = with_or_without_circle(model.any_study(edit rng), edit rng)
   with_tool(() => {
     outcome = run_command("- --json --seed={seed} --cells {cells} --workers {count}", input: source)
     expect json.decode<findings.Findings>(outcome.stdout)
-      == model.findings_of(study.parse(source), seed, cells)
+      == model.findings_of(study.parse(source), city, seed, cells)
   })
 }
 
@@ -100,7 +108,7 @@ fn counts_for(source: Str, seed: Int) -> findings.Findings {
 test "more fiber, or sites with no radio, change no count" (seed: Int, outposts: List<Outpost>)
     with scenarios {
   var rng = random.new(seed)
-  bare = model.any_study(edit rng)
+  (bare, _) = with_or_without_circle(model.any_study(edit rng), edit rng)
   source = each(bare, with_promises(bare, edit rng))
   if not source.contains(`"radio"`) { return }
   with_tool(() => {
@@ -395,9 +403,10 @@ test "the yearly figures for any small study are the model's" (seed: Int, count:
     with scenarios {
   set_time_limit(120s)
   var rng = random.new(seed)
-  source = with_promises(model.any_study(edit rng), edit rng)
+  promised = with_promises(model.any_study(edit rng), edit rng)
+  (source, city) = with_or_without_circle(promised, edit rng)
   plan = study.parse(source)
-  expected = yearly_model.run(plan, seed, 80)
+  expected = yearly_model.run(plan, city, seed, 80)
   with_tool(() => {
     found = findings_for(source, seed, count)
     expect found.wet_cells == expected.wet_cells()
@@ -532,5 +541,49 @@ test "a circle that leaves out a radio link gives no report" with scenarios {
   with_tool(() => {
     expect run_study(circle.replace(`"radius_km": 4`, `"radius_km": 2.5`))
       == CommandResult { exit_code: 1, stderr }
+  })
+}
+
+// Connects a new customer by radio, on the circle's edge. Its site, links and pair go first, so
+// that all the others change their positions.
+fn with_customer(source: Str, city: City, edit rng: random.Rng) -> Text {
+  bearing = (360.0 * rng.float()).to_radians()
+  at = city.center + mesh.Point { x: bearing.sin(), y: bearing.cos() }.scale(city.radius_km)
+  site = "\{\"name\": \"new\", \"x_km\": {at.x}, \"y_km\": {at.y}}, "
+  links = `{"name": "new0", "from": "new", "to": "s0", "kind": "radio", "ghz": 80, "margin_db": 1},`
+    + `{"name": "new1", "from": "s1", "to": "new", "kind": "radio", "ghz": 38, "margin_db": 2},`
+  source
+    .replace(`"sites": [`, `"sites": [` + site)
+    .replace(`"links": [`, `"links": [` + links)
+    .replace(
+      `"pairs": [`,
+      `"pairs": [{"name": "new", "primary": ["new0"], "backup": ["new1", "0-1"]},`,
+    )
+}
+
+// Leaves out the new customer's rows, and the site that's nearest an area, which may be its own.
+fn without_customer(take found: findings.Findings) -> findings.Findings {
+  var rest = found
+  rest.links.retain(link => not link.name.starts_with("new"))
+  rest.pairs.retain(pair => pair.name != "new")
+  for edit pair in rest.pairs {
+    for edit square in pair.areas { square.nearest_site = "" }
+  }
+
+  rest
+}
+
+test "on the same circle, what two meshes share has the same figures" (seed: Int, count: Few)
+    with scenarios {
+  set_time_limit(120s)
+  var rng = random.new(seed)
+  bare = with_promises(model.any_study(edit rng), edit rng)
+  snug = model.any_circle(study.parse(bare).mesh, edit rng)
+  city = City { ..snug, radius_km: snug.radius_km + 3.0 }  // This holds the sites on fiber too.
+  before = samples.with_circle(bare, city.center.x, city.center.y, city.radius_km)
+  after = with_customer(before, city, edit rng)
+  with_tool(() => {
+    expect without_customer(findings_for(after, seed, count))
+      == without_customer(findings_for(before, seed, 1))
   })
 }

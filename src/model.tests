@@ -15,10 +15,11 @@ data Second { trial: Int, spots: List<Point?> }
 // One second of a joint outage.
 data Joint { trial: Int, column: Int, row: Int, primary: Int, backup: Int }
 
-pub fn findings_of(plan: Study, seed: Int, cells: Int) -> Findings {
+// `circle` is the one that the study's file gives, if any.
+pub fn findings_of(plan: Study, circle: City?, seed: Int, cells: Int) -> Findings {
   var seconds = List<Second>()
   for trial in 0..cells {
-    cell = plan.storms.draw_cell(city_of(plan.mesh), seed, trial)
+    cell = plan.storms.draw_cell(circle else city_of(plan.mesh), seed, trial)
     for second in 0..cell.seconds {
       spots = plan.mesh.links.map(link => hot_spot(link, cell, second))
       seconds.push(Second { trial, spots })
@@ -168,6 +169,13 @@ pub fn any_study(edit rng: random.Rng) -> Text {
       }
     }
     """
+}
+
+// Returns a circle that holds every radio link of the mesh, but is off center.
+pub fn any_circle(network: Mesh, edit rng: random.Rng) -> City {
+  snug = city_of(network)
+  shift = Point { x: rng.float() - 0.5, y: rng.float() - 0.5 }
+  City { center: snug.center + shift, radius_km: snug.radius_km + shift.length() + rng.float() }
 }
 
 fn link_name(one: Int, other: Int) -> Text { "{min(one, other)}-{max(one, other)}" }

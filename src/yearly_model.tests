@@ -3,6 +3,7 @@
 import ./mesh { LinkId, Pair }
 import ./model
 import ./plain
+import ./storm { City }
 import ./study { Study }
 import ./yearly { Yearly }
 
@@ -11,9 +12,10 @@ data Trial { w: F64, g: Int, faded: List<List<Bool>> }
 
 pub type Run { plan: Study, trials: List<Trial> }
 
-pub fn run(plan: Study, seed: Int, cells: Int) -> Run {
+// `circle` is the one that the study's file gives, if any.
+pub fn run(plan: Study, circle: City?, seed: Int, cells: Int) -> Run {
   rate = plan.rate else panic("the study has a rate")
-  city = model.city_of(plan.mesh)
+  city = circle else model.city_of(plan.mesh)
   trials = List.filled_by(cells, number => {
     cell = plan.storms.draw_cell(city, seed, number)
     rain = List.filled_by(cell.seconds, second => plain.rain_on(city.center, cell, second))
