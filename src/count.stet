@@ -29,3 +29,10 @@ pub spec fn by_spell(spells: [Spell], one: [LinkId], other: [LinkId]) -> Int {
 spec fn has_down(spell: Spell, route: [LinkId]) -> Bool {
   any id in route { spell.faded.has(id) }
 }
+
+// Whether two meshes' routes have the same links, wherever those are in their lists.
+pub spec fn is_same_route(links: [Link], route: [LinkId], others: [Link], other: [LinkId]) -> Bool {
+  route.size == other.size and every at, id in route {
+    id < links.size and other[at] < others.size and identical(links[id], others[other[at]])
+  }
+}

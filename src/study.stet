@@ -54,6 +54,12 @@ pub fn parse(source: [u8]) -> Study {
     }
   }
 
+  // No radio link is left out of the storms' way. City.of claims that of the circle that it works
+  // out.
+  claim if succeeds {
+    identical(result.city, City.of(result.mesh)) or holds_radios(result.city, result.mesh)
+  }
+
   // The storms, the areas and the rate are the file's own.
   claim if succeeds {
     last json.decode_strict<StudyFile> returned given
@@ -79,19 +85,40 @@ pub fn parse(source: [u8]) -> Study {
 // A radio link outside the circle would miss storms, and look safer than it is. A wider circle
 // would have other cells than the ones that were asked for, so the study is refused.
 fn build_city(circle: CircleEntry, network: Mesh) -> City {
+  // No other circle is refused.
+  claim succeeds == holds_radios(
+    City { center: Point { x: circle.x_km, y: circle.y_km }, radius_km: circle.radius_km },
+    network,
+  )
+
   center = Point { x: circle.x_km, y: circle.y_km }
+  radius_mm = mesh.whole_mm(circle.radius_km)
   for link in network.links {
     if link.medium is :fiber { continue }
-    reach_mm = mesh.whole_mm(max(mesh.distance(center, link.from), mesh.distance(center, link.to)))
-    if reach_mm > mesh.whole_mm(circle.radius_km) {
+    from_mm = mesh.whole_mm(mesh.distance(center, link.from))
+    to_mm = mesh.whole_mm(mesh.distance(center, link.to))
+    if from_mm > radius_mm or to_mm > radius_mm {
       fail Invalid {
         message: "link \"{link.name}\": a radio link must lie inside the circle, "
-          + "but this one reaches {reach_mm / mesh.mm_per_km} km from its center",
+          + "but this one reaches {max(from_mm, to_mm) / mesh.mm_per_km} km from its center",
       }
     }
   }
 
   City { center, radius_km: circle.radius_km }
+}
+
+spec fn holds_radios(city: City, network: Mesh) -> Bool {
+  every link in network.links {
+    if link.medium is :radio(_) {
+      not is_outside(city, link.from) and not is_outside(city, link.to)
+    }
+  }
+}
+
+// An edge is settled to the nearest millimeter.
+spec fn is_outside(city: City, place: Point) -> Bool {
+  (mesh.distance(city.center, place) * 1e6).round() > (city.radius_km * 1e6).round()
 }
 
 fn build_mesh(file: StudyFile) -> Mesh {

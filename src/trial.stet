@@ -57,3 +57,30 @@ pub spec fn covers(spells: [Spell], seconds: Int) -> Bool {
     and spells[spells.size - 1].end == seconds
     and every i in 1..spells.size { spells[i].start == spells[i - 1].end }
 }
+
+// A link, a route or a pair that has the same links in two meshes is down for as many of a cell's
+// seconds in both, whatever else they hold. `was` and `now` are its two routes in each.
+pub proof fn same_links_same_outages(
+  before: [Link],
+  was: (List<LinkId>, List<LinkId>),
+  after: [Link],
+  now: (List<LinkId>, List<LinkId>),
+  cell: Cell,
+) {
+  require count.is_same_route(before, was.0, after, now.0)
+  require count.is_same_route(before, was.1, after, now.1)
+  claim if drive(before, cell) returns one and drive(after, cell) returns other {
+    count.by_spell(one, was.0, was.1) == count.by_spell(other, now.0, now.1)
+  }
+
+  count.other_links_are_ignored(before, was, after, now, cell, cell.seconds)
+  prove count.by_second(before, cell, was.0, was.1, cell.seconds)
+    == count.by_second(after, cell, now.0, now.1, cell.seconds)
+  prove if drive(before, cell) returns one {
+    count.by_spell(one, was.0, was.1) == count.by_second(before, cell, was.0, was.1, cell.seconds)
+  }
+
+  prove if drive(after, cell) returns other {
+    count.by_spell(other, now.0, now.1) == count.by_second(after, cell, now.0, now.1, cell.seconds)
+  }
+}

@@ -1,4 +1,4 @@
-// Shows that the two ways of counting agree.
+// Shows that the two ways of counting agree, and that a count goes by its own routes' links alone.
 part of count
 
 spec fn is_true_to(spell: Spell, links: [Link], cell: Cell) -> Bool {
@@ -42,5 +42,23 @@ proof fn seconds_are_alike(
     seconds_are_alike(spell, links, cell, one, other, end - 1)
     prove is_down(links, cell, one, end - 1) == has_down(spell, one)
     prove is_down(links, cell, other, end - 1) == has_down(spell, other)
+  }
+}
+
+pub proof fn other_links_are_ignored(
+  links: [Link],
+  was: (List<LinkId>, List<LinkId>),
+  others: [Link],
+  now: (List<LinkId>, List<LinkId>),
+  cell: Cell,
+  end: Size,
+) {
+  require is_same_route(links, was.0, others, now.0), is_same_route(links, was.1, others, now.1)
+  claim by_second(links, cell, was.0, was.1, end) == by_second(others, cell, now.0, now.1, end)
+
+  if end > 0 {
+    other_links_are_ignored(links, was, others, now, cell, end - 1)
+    prove is_down(links, cell, was.0, end - 1) == is_down(others, cell, now.0, end - 1)
+    prove is_down(links, cell, was.1, end - 1) == is_down(others, cell, now.1, end - 1)
   }
 }
