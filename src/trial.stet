@@ -74,13 +74,4 @@ pub proof fn same_links_same_outages(
   }
 
   count.other_links_are_ignored(before, was, after, now, cell, cell.seconds)
-  prove count.by_second(before, cell, was.0, was.1, cell.seconds)
-    == count.by_second(after, cell, now.0, now.1, cell.seconds)
-  prove if drive(before, cell) returns one {
-    count.by_spell(one, was.0, was.1) == count.by_second(before, cell, was.0, was.1, cell.seconds)
-  }
-
-  prove if drive(after, cell) returns other {
-    count.by_spell(other, now.0, now.1) == count.by_second(after, cell, now.0, now.1, cell.seconds)
-  }
 }
