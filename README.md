@@ -68,6 +68,25 @@ holds `primary_minutes`, `backup_minutes`, `joint_minutes`, `low_minutes`, `high
 `availability_percent` and `verdict`, which is null without a promise. Its numbers aren't rounded.
 With too few wet cells, `yearly` and `yearly_minutes` are null.
 
+## Comparing two versions of a mesh
+The cells cross a circle that's worked out from the radio sites. So one new radio customer can move
+it, which redraws every cell and changes everyone else's figures. To stop that, give the study a
+circle of its own, as [examples/circle.json](examples/circle.json) does:
+
+    "circle": {"x_km": 0.5, "y_km": -0.25, "radius_km": 4}
+
+1. Choose a circle that holds every radio link of both versions. A study with a radio link outside its
+   circle is refused, since that link would miss storms and look safer than it is. Fiber may lie
+   outside.
+2. Give both studies that circle and the same `storms`.
+3. Run both with the same `--seed` and `--cells`.
+
+Both runs then drive the same cells. A link or a pair that's the same in both has the same outage
+seconds, so any that differ come from your change.
+
+A wider circle needs more cells for as narrow a range, as more of them miss the mesh and the gauge.
+Each also takes longer to cross. So leave room for the sites that you plan, but not much more.
+
 ## The study file
 It's JSON, as in [examples/harbor.json](examples/harbor.json).
 
@@ -79,35 +98,39 @@ It's JSON, as in [examples/harbor.json](examples/harbor.json).
 | `storms` | `radius_km`, `core_mm_per_h`, `speed_km_per_h` and `heading_degrees` each have a `min` and a `max`, between which a cell draws evenly. A heading of 90 goes east, and by default cells go any way. `roughness` is 0 to 1, or 0.5 by default |
 | `area_km` | The side of a shared area's square, 1 by default |
 | `r001_mm_per_h` | The rain rate that the city exceeds for 0.01% of a year, above 0 and at most 10,000. Without it there are no yearly figures |
+| `circle` | The circle that the cells cross. It needs `x_km` and `y_km` for its center, each within 20,000 of the origin, and a `radius_km` of 0.01 to 1,000. Without it the circle is worked out from the sites |
 
 A pair's two routes must run between the same two different sites, or the study is refused. Either
 may be listed from either end. If a customer is served from two hubs, put a fiber link between the
 hubs and add it to one route, as in [test/clinic.json](test/clinic.json).
 
 ## The model
-In each trial one cell crosses, in a straight line, the circle around the radio sites. Those are the
-sites at an end of any radio link, even one that's on no route. If there's no radio link, the circle
-is around all the sites.
+In each trial one cell crosses a circle, in a straight line. That's the study's `circle`, or else the
+circle around the radio sites. Those are the sites at an end of any radio link, even one that's on no
+route. If there's no `circle` and no radio link, the circle is around all the sites.
 
 A cell's rain is a dome that falls from the core rate to nothing at its edge, and Perlin noise moves
 that up or down by at most the fraction `roughness`. A radio link's fade is the ITU-R P.838-3 loss
 added up along its path.
 
-If a study has a radio link, a seed gives the same cells for the same radio sites and storms, whatever
-else differs. So to try fiber in place of a radio link on the same cells, leave the radio link in the
-study and take it off the route.
+If a study has a radio link and no `circle`, a seed gives the same cells for the same radio sites and
+storms, whatever else differs. So to try fiber in place of a radio link on the same cells, either give
+a `circle`, or leave the radio link in the study and take it off the route.
 
 ## How sure it is
 These are proved, for any run that finishes. No proof rules out a crash.
 
 - **The study.** Each link has the ends, radio and margin that you gave it, and each route has the
   links that you named. In a study that's accepted, each pair's routes join the same two different
-  sites, and there's no promise without the rate. The trials get the `storms`, `area_km`, rate and
-  promises that were read from the file.
+  sites, and there's no promise without the rate. The trials get the `storms`, `area_km`, `circle`,
+  rate and promises that were read from the file.
 - **The cells.** A cell's size, core rate, speed and heading come from the storm parameters, the seed
   and the trial's number, and it has your roughness. No radio link has an end outside the circle that
-  the cells are aimed at. If there's a radio link, adding a fiber link or a site with no radio link
-  doesn't move that circle.
+  the cells are aimed at, to the nearest millimeter if it's your own. If there's a radio link, adding
+  a fiber link or a site with no radio link doesn't move that circle.
+- **Two versions of a mesh.** A trial's cell depends only on the circle, the storms, the seed and the
+  trial's number. A link, a route or a pair that has the same links in both versions is down for as
+  many of that cell's seconds in each.
 - **Fades.** A link is faded exactly when its loss is past its margin. This assumes that two shortcuts
   are safe, which skip the link where it's dry and when the rain is plainly too light.
 - **Outages.** Each second of a trial is counted once. A route is down exactly when one of its links
@@ -136,10 +159,11 @@ These are only tested:
   workers. The proofs cover each worker's steps, but can't follow the totals from one thread to
   another. Every run also checks that it counted as many trials as you asked for, and stops if not.
 - Reading the study's file, accepting a good one, and refusing one for any mistake but routes that
-  don't meet.
-- The physics and the geometry: the circle's exact center and size, that cells keep to your storm
-  parameters, their tracks and their rain, a link's length and loss per kilometer, and the two
+  don't meet or a radio link outside the circle.
+- The physics and the geometry: a worked-out circle's exact center and size, that cells keep to your
+  storm parameters, their tracks and their rain, a link's length and loss per kilometer, and the two
   shortcuts.
+- That on the same circle, what two meshes share has the same figures in their finished reports.
 - That adding a fiber link, or a site with no radio link, changes no count in the finished report.
 - The yearly formulas: the weights, the wet cells, the minutes, how wide the range is, the storms and
   the availability.
