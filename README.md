@@ -118,19 +118,20 @@ storms, whatever else differs. So to try fiber in place of a radio link on the s
 a `circle`, or leave the radio link in the study and take it off the route.
 
 ## How sure it is
-These are proved, for any run that finishes. No proof rules out a crash.
+These are proved, for any run that finishes. No proof rules out a crash. Each rule is proved of one step
+of the program. Some of the code that joins the steps is only tested, such as handing the checked mesh
+to the trials.
 
 - **The study.** Each link has the ends, radio and margin that you gave it, and each route has the
   links that you named. In a study that's accepted, each pair's routes join the same two different
   sites, and there's no promise without the rate. The trials get the `storms`, `area_km`, `circle`,
   rate and promises that were read from the file.
-- **The cells.** A cell's size, core rate, speed and heading come from the storm parameters, the seed
-  and the trial's number, and it has your roughness. No radio link has an end outside the circle that
-  the cells are aimed at, to the nearest millimeter if it's your own. If there's a radio link, adding
-  a fiber link or a site with no radio link doesn't move that circle.
-- **Two versions of a mesh.** A trial's cell depends only on the circle, the storms, the seed and the
-  trial's number. A link, a route or a pair that has the same links in both versions is down for as
-  many of that cell's seconds in each.
+- **The cells.** A cell depends only on the circle, the storm parameters, the seed and the trial's
+  number, and it has your roughness.
+- **The circle.** Both ends of every radio link are inside it, to the nearest millimeter. If there's a
+  radio link, adding a fiber link or a site with no radio link doesn't move it.
+- **Two versions of a mesh.** Under the same cell, a link, a route or a pair that you haven't changed
+  is down for the same number of seconds in both.
 - **Fades.** A link is faded exactly when its loss is past its margin. This assumes that two shortcuts
   are safe, which skip the link where it's dry and when the rain is plainly too light.
 - **Outages.** Each second of a trial is counted once. A route is down exactly when one of its links
@@ -142,31 +143,30 @@ These are proved, for any run that finishes. No proof rules out a crash.
   hot spots, where the rain on them is hardest, are nearest each other.
 - **The ranking.** Every link and pair is listed with its own seconds, worst first. A pair's areas are
   worst first too, and add up to its joint seconds.
-- **Yearly figures.** A trial's gauge seconds are those with the cell's rain on the circle's center
-  strictly above the rate. Its weighted sums are added to the totals with no rounding. Every pair has
-  figures just if there's a rate and there are 30 wet cells, and its joint minutes lie between Low and
-  High.
+- **Yearly figures.** The gauge counts exactly the seconds with rain on it above the rate. Trials are
+  added up with no rounding. Every pair gets figures if there's a rate and at least 30 wet cells, and
+  otherwise none does. A pair's joint minutes lie between Low and High.
 - **Verdicts.** Each pair is judged on its own promise. That's `kept` exactly when High is at most the
-  minutes that it allows, and `broken` exactly when Low is above them. Working out those minutes is
-  only tested.
+  minutes that it allows, and `broken` exactly when Low is above them.
 
-That a pair's joint minutes never exceed either route's own is proved of the weighted sums. Once they're
-divided, it's checked for every pair in every run, which stops if it's false.
+That doesn't prove a verdict right. Turning outage seconds into minutes a year, Low and High is only
+tested, and so is working out the minutes that a promise allows. The range can also miss more than 5%
+of the time if some cells barely move, as [REVIEWS.md](REVIEWS.md) shows.
+
+Every run checks that no pair's joint minutes exceed either route's own, and stops if they do.
 
 These are only tested:
 
 - That the totals hold every trial once, so that a seed gives the same report for any number of
   workers. The proofs cover each worker's steps, but can't follow the totals from one thread to
   another. Every run also checks that it counted as many trials as you asked for, and stops if not.
-- Reading the study's file, accepting a good one, and refusing one for any mistake but routes that
-  don't meet or a radio link outside the circle.
+- Reading the study's file, accepting a good one, and refusing mistakes other than those above.
 - The physics and the geometry: a worked-out circle's exact center and size, that cells keep to your
   storm parameters, their tracks and their rain, a link's length and loss per kilometer, and the two
   shortcuts.
 - That on the same circle, what two meshes share has the same figures in their finished reports.
 - That adding a fiber link, or a site with no radio link, changes no count in the finished report.
-- The yearly formulas: the weights, the wet cells, the minutes, how wide the range is, the storms and
-  the availability.
+- The count of wet cells, the storms a year and the availability.
 - That the rate and the promises change no count in the finished report.
 - Where an outage happened: the hot spots, the square between them and its nearest site.
 - The rest of the report: the links listed for an area, shared links, most ties, and the printing.
