@@ -66,3 +66,44 @@ The first two have since been decided, both with a yes.
   for 100 cells on four workers, so 2,000 would take about eight minutes. At 5 to 10 km/h, 8 cells
   took 18 s and 2.3 GB.
 - **The P.838-3 coefficients still need comparing with a published copy.**
+
+## 2027-01-07, third review, where the second didn't look
+**No bug found.** I tried:
+- A run that's interrupted, killed, or paused for 40 s while its study is replaced. Also a study
+  that's a folder, arrives 45 s late, nests a million deep or has a file name that isn't UTF-8.
+  None gave a partial or changed report.
+- Changes with a known answer. Turning the harbor and its smooth storms by 90 degrees changes no
+  outage seconds, nor does doubling every length, speed and margin, or adding 360 to the headings. More
+  margin never adds outage, from 1 to 1,000 GHz. Seeds from -2 to 3 don't repeat each other's first
+  cells.
+- Blame where routes cross, share links, follow the same masts or lie far apart, with routes listed
+  from either end and with primary and backup swapped.
+- How often the range holds a long run's figure, over 200 seeds of examples/promises.json. It's 94% or
+  more with barely 30 wet cells, a roughness of 1, radii of 0.1 to 15 km, one heading, a rate of 120,
+  or a radio link 150 km away.
+- A ring of 200 links with 199 pairs (26 s), 10,000 pairs (2 s for 200 cells), 300,000 cells (92 s, and
+  under 20 MB), and the harbor typed in meters (48 s).
+
+### For the owner to decide
+The second review's four points still stand. These are new:
+
+- **Should a tie in blame be shared out?** Where two routes follow the same masts, most joint seconds
+  can be ties, so the end that a route is listed from decides which area looks worst. Take the harbor's
+  storms, and sites A, B, C and D at x = 0, 1, 2 and 3 on y = 0. Give each of the three hops an 80 GHz
+  link for the primary and a 38 GHz link for the backup, all with 15 dB. Listed from A, the primary has
+  60% of the blame on A-B and 20% on C-D, and the worst areas are at x = 1 and 0. Listed from D, it's
+  22% and 58%, and they're at x = 2 and 3. The two end hops are alike, so an engineer could rebuild one
+  for no reason. NOTES.md gives ties to the first link, so I don't count it as a bug.
+  - Such a tie can also be lost to rounding. Put A, B and C at (0, 0), (2, 1) and (4, 0), with two
+    38 GHz, 15 dB links on each hop, one for each route. The primary's A-B is blamed for all its 391,982
+    seconds, but for 388,348 if the backup's is written from B to A. Moving B by under a millimeter
+    brings them back, so that's within the meter that NOTES.md allows a hot spot.
+- **Is "about a minute" for 1,000 radio links a promise?** The grid of test/large.sh takes 46 s, but a
+  denser mesh takes far longer, even with the harbor's own storms. Put 500 customers on a 25 by 20
+  grid, 0.3 km apart and centered on the origin, each with a link to hubs at (-1, 0) and (1, 0). On
+  four cores, 2,000 cells took 167 s at 23 GHz and 35 dB, and 385 s at 38 GHz and 30 dB. All four were
+  busy, and I can't show that seconds would do, but README.md's figure will mislead.
+- **Should an area be named where neither faded link runs?** With storms of 4 to 10 km radius, take one
+  80 GHz, 20 dB link from (0, -3) to (2, -3) and another from (0, 3) to (2, 3), on the two routes of a
+  pair. Every joint second goes to a square on y = 0, 3 km from both, and the report names a site at
+  (1, 0) that has no link. That's the midway rule in NOTES.md, and the links that it blames are right.
