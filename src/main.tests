@@ -587,3 +587,27 @@ test "on the same circle, what two meshes share has the same figures" (seed: Int
       == without_customer(findings_for(before, seed, 1))
   })
 }
+
+fn with_speeds(source: Str, min: F64, max: F64) -> Text {
+  source.replace(`{"min": 40, "max": 80}`, "\{\"min\": {min}, \"max\": {max}}")
+}
+
+// School is promised 3.68 minutes a year, and a long run gives it 4.33.
+fn with_stricter_school() -> Text {
+  backup = `["school-west", "hubs"], "promise_percent": 99.999`
+  promises.replace(backup, backup + "3")
+}
+
+const stalling_report: Str = embed "../test/stalling.txt"
+const circle_speeds_report: Str = embed "../test/circle-speeds.txt"
+
+test "speed weighs in the minutes a year, but not in the storms a year" with scenarios {
+  stalling = with_speeds(with_stricter_school(), 0.1, 60.0)
+  on_circle = samples.with_circle(with_speeds(with_stricter_school(), 1.0, 400.0), 0.5, -0.25, 4.0)
+  with_tool(() => {
+    expect run_command("- --cells 300 --seed 54", input: stalling)
+      == CommandResult { stdout: stalling_report }
+    expect run_command("- --cells 400 --seed 2 --workers 3", input: on_circle)
+      == CommandResult { stdout: circle_speeds_report }
+  })
+}

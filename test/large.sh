@@ -18,6 +18,12 @@ sed -n '/^The default 2,000/,/^\*Primary\*/s/^    //p' "$here/../README.md" > sh
 [ "$(wc -l < shown)" -ge 6 ]
 grep -Fx -f shown promises | diff shown -
 
+# A few cells that stall don't get a broken promise called kept. A long run gives School 4.33
+# minutes, where it's promised 3.68.
+sed -e 's/"min": 40, "max": 80/"min": 0.1, "max": 60/' -e '/"School", "primary"/s/99.999/99.9993/' \
+  "$here/../examples/promises.json" | "$PROGRAM" - --seed 136 > stalling
+grep -E '^School .* 3.58 +2.80 +4.60 .* 99.9993%  unsure$' stalling
+
 # A site that's 400 km away on fiber only adds its link's row to the example's report.
 sed -e 's/"sites": \[/&{"name": "Far", "x_km": 400, "y_km": 0},/' \
   -e 's/"links": \[/&{"name": "haul", "from": "Exchange", "to": "Far", "kind": "fiber"},/' \
