@@ -6,6 +6,7 @@ import ./mesh { LinkId }
 import ./model
 import ./samples { adding, clinic, promises }
 import ./storm { City }
+import ./yearly
 import ./yearly_model
 
 fn with_tool(scene: fn()) {
@@ -609,5 +610,25 @@ test "speed weighs in the minutes a year, but not in the storms a year" with sce
       == CommandResult { stdout: stalling_report }
     expect run_command("- --cells 400 --seed 2 --workers 3", input: on_circle)
       == CommandResult { stdout: circle_speeds_report }
+  })
+}
+
+// These are the digits that the two radii alone give as a weight.
+test "with only one speed, it cancels out of every figure, to the last digit" with scenarios {
+  with_tool(() => {
+    outcome = run_command("- --cells 150 --json", input: with_speeds(promises, 47.3, 47.3))
+    found = json.decode<findings.Findings>(outcome.stdout)
+    expect found.links.map(link => link.yearly_minutes else none)
+      == [45.9771175607657, 45.828877148062965, 19.513374067819317, 15.814111570166858, 0.0]
+    expect (found.pairs[2].yearly else none) == yearly.Yearly {
+      primary_minutes: 19.513374067819317,
+      backup_minutes: 15.814111570166858,
+      joint_minutes: 5.407140768884521,
+      low_minutes: 2.6860405233816445,
+      high_minutes: 11.2818410143874,
+      storms: 3.4457414177164565,
+      availability_percent: 99.99897124414595,
+      verdict: :unsure,
+    }
   })
 }

@@ -1,3 +1,6 @@
+import big { Integer }
+import random
+import ./mesh { LinkId }
 import ./plain
 import ./samples { figures }
 
@@ -102,4 +105,54 @@ test "run_trials gives one worker's result, in any order that several take" {
   plan = study.parse(each(copy samples.town, samples.with_rate(samples.town, 5.0)))
   together = simulate(only: [], () => run_trials(plan, 2, 5, 4))
   expect figures(together) == figures(run_trials(plan, 2, 5, 1))
+}
+
+// How many separate times it comes true, in these seconds.
+fn count_starts(seconds: [Bool]) -> Int {
+  seconds.chunks_by(is_true => is_true).count(run => run[0])
+}
+
+fn count_outages(faded: [List<Bool>], one: [LinkId], other: [LinkId]) -> Int {
+  count_starts(faded.map(down => one.any(id => down[id]) and other.any(id => down[id])))
+}
+
+// Both runs have the same cell but for its speed. One is a power of two times the other, so each
+// second of the fast run is exactly one of the slow run's. Rounding can then move an outage, or a
+// shower on the gauge, by no more than one of the fast run's seconds.
+test "a cell counts for as much in the minutes a year at any speed" (seed: Int) {
+  set_time_limit(120s)
+  var rng = random.new(seed)
+  speed = 0.1 * 5000.0.pow(rng.float())
+  times = 2.0.powi(rng.between(1, (1000.0 / speed).log2().floor().to_int_clamped(1, 13)))
+  slow_plan = Study { ..town_with_speeds(speed, speed), rate: 5.0 }
+  fast_plan = Study { ..town_with_speeds(speed * times, speed * times), rate: 5.0 }
+  (slow, fast) = (run_trials(slow_plan, seed, 1, 1), run_trials(fast_plan, seed, 1, 1))
+
+  cell = slow_plan.storms.draw_cell(slow_plan.city, seed, 0)
+  wet = List.filled_by(cell.seconds, at => plain.rain_on(slow_plan.city.center, cell, at) > 5.0)
+  faded = List.filled_by(cell.seconds, second => {
+    slow_plan.mesh.links.map(link => plain.is_faded(link, cell, second))
+  })
+
+  // Each is a sum from both runs, and the number of times that it's rounded.
+  var sums: List<(Integer, Integer, Int)> = [
+    (slow.gauge.seconds, fast.gauge.seconds, count_starts(wet)),
+  ]
+
+  for id, sum in slow.link_sums {
+    sums.push((sum, fast.link_sums[id], count_outages(faded, [id], [id])))
+  }
+
+  for at, pair in slow_plan.mesh.pairs {
+    (one, other) = (slow.pairs[at].sums, fast.pairs[at].sums)
+    sums.push((one.primary, other.primary, count_outages(faded, pair.primary, pair.primary)))
+    sums.push((one.backup, other.backup, count_outages(faded, pair.backup, pair.backup)))
+    sums.push((one.joint, other.joint, count_outages(faded, pair.primary, pair.backup)))
+  }
+
+  fast_cell = fast_plan.storms.draw_cell(fast_plan.city, seed, 0)
+  one_second = gauge.read(fast_plan.rate, fast_plan.city, fast_cell).weight
+  for (one, other, roundings) in sums {
+    expect one.sub(other).abs().compare(one_second.mul_int(roundings)) <= 0
+  }
 }
