@@ -25,6 +25,7 @@
     same, to the last digit, for any number of workers.
 13. Two runs with the same circle, storms, seed and number of cells drive the same cells. So a link or
     a pair that's the same in both has the same outage seconds in both reports.
+14. A cell counts for as much in the minutes a year at any speed, but for rounding to whole seconds.
 
 ## Other rules
 - A shared area is a square of a grid over the city. In a joint outage second, each faded link has a
@@ -68,11 +69,11 @@
 - In the text report, a share that's above 0 but under 0.01% is shown as `<0.01%`, and one that's
   over 99.99% but short of the whole as `>99.99%`.
 - A gauge stands at the circle's center. A trial's g is its seconds with rain on the gauge strictly
-  above `r001_mm_per_h`, roughness included, and its cell is wet if g isn't 0. Its weight w is the
-  circle's radius plus the cell's.
+  above `r001_mm_per_h`, roughness included, and its cell is wet if g isn't 0. Its weight for storms,
+  u, is the circle's radius plus the cell's. Its weight for minutes, w, is u times the cell's speed.
 - For a link, a route or a pair that's down s seconds in a trial, q = Σ(w·s) / Σ(w·g) over all trials,
-  wet or not. Its minutes a year are 52.56 × q. A pair's storms a year are 3,153.6 × q, with s as 1 if
-  the cell caused a joint outage.
+  wet or not. Its minutes a year are 52.56 × q. A pair's storms a year are 3,153.6 × Σ(u·s) / Σ(u·g),
+  with s as 1 if the cell caused a joint outage.
 - With e = 1.96 × 52.56 × √(Σ(w·s − q·w·g)²) / Σ(w·g), Low is the joint minutes less e. High is the
   minutes plus e, plus 3 × 52.56 / the wet cells. If either route has no radio link, High is 0.
 - Minutes, Low and High are then held between 0 and 525,600. Storms a year aren't held.

@@ -42,17 +42,17 @@ The default 2,000 cells add this table to the report, and a last column of minut
 
     Outage minutes a year, from 645 wet cells at 42 mm/h
     Pair      Primary  Backup  Joint    Low   High  Storms a year  Availability  Promise  Verdict
-    Surgery     46.63   59.17  24.71  23.18  26.49          10.07      99.9952%  99.999%  broken
-    Pharmacy    46.63   59.17  24.71  23.18  26.49          10.07      99.9952%   99.99%  kept
-    School      13.75   12.90   4.31   3.47   5.39           2.74      99.9991%  99.999%  unsure
-    Library     12.90   13.75   4.31   3.47   5.39           2.74      99.9991%        -  -
+    Surgery     46.96   58.99  24.77  23.29  26.49          10.07      99.9952%  99.999%  broken
+    Pharmacy    46.96   58.99  24.77  23.29  26.49          10.07      99.9952%   99.99%  kept
+    School      13.88   12.86   4.29   3.46   5.36           2.74      99.9991%  99.999%  unsure
+    Library     12.86   13.88   4.29   3.46   5.36           2.74      99.9991%        -  -
 
 *Primary*, *Backup* and *Joint* are minutes a year, and *Low* to *High* is a 95% range for the joint
 minutes. *Storms a year* counts those that take out both routes at once. A promise of 99.999% allows
 5.256 minutes. It's `kept` if High is at most that, `broken` if Low is above it, and otherwise
 `unsure`. A verdict never changes the exit code.
 
-More cells narrow the range. With `--cells 20000`, School's is 4.23 to 4.81, and its promise is kept.
+More cells narrow the range. With `--cells 20000`, School's is 4.22 to 4.79, and its promise is kept.
 
 **The range covers luck alone.** It doesn't cover storm parameters that are unlike your city's rain,
 or any fault in the model. So check the links' minutes a year against their link budgets before you
@@ -60,8 +60,9 @@ rely on a verdict.
 
 A cell is *wet* if it rains harder than the rate on a gauge at the center of the circle that's
 described below. The gauge's seconds stand for 52.56 minutes a year, and outages are scaled to match,
-by the formulas in [NOTES.md](NOTES.md). With fewer than 30 wet cells there are no figures or
-verdicts, so run more cells, and check that your storms can exceed the rate.
+by the formulas in [NOTES.md](NOTES.md). A cell counts for as much in the minutes at any speed, so a
+few that stall don't decide them. With fewer than 30 wet cells there are no figures or verdicts, so
+run more cells, and check that your storms can exceed the rate.
 
 With the rate, the JSON gains `wet_cells`, each link's `yearly_minutes` and each pair's `yearly`. That
 holds `primary_minutes`, `backup_minutes`, `joint_minutes`, `low_minutes`, `high_minutes`, `storms`,
@@ -150,8 +151,7 @@ to the trials.
   minutes that it allows, and `broken` exactly when Low is above them.
 
 That doesn't prove a verdict right. Turning outage seconds into minutes a year, Low and High is only
-tested, and so is working out the minutes that a promise allows. The range can also miss more than 5%
-of the time if some cells barely move, as [REVIEWS.md](REVIEWS.md) shows.
+tested, and so is working out the minutes that a promise allows.
 
 Every run checks that no pair's joint minutes exceed either route's own, and stops if they do.
 
@@ -167,6 +167,7 @@ These are only tested:
 - That on the same circle, what two meshes share has the same figures in their finished reports.
 - That adding a fiber link, or a site with no radio link, changes no count in the finished report.
 - The count of wet cells, the storms a year and the availability.
+- That a cell counts for as much in the minutes a year at any speed.
 - That the rate and the promises change no count in the finished report.
 - Where an outage happened: the hot spots, the square between them and its nearest site.
 - The rest of the report: the links listed for an area, shared links, most ties, and the printing.

@@ -91,6 +91,7 @@ fn any_scene(seed: Int, number: Int) -> Scene {
   cell = Cell {
     start: center - km_per_second.scale(F64(second)),
     km_per_second,
+    km_per_h: km_per_second.length() * 3600.0,
     seconds: second + 1,
     radius_km,
     core_mm_per_h: any_size(edit rng, 0.01, 10_000.0),

@@ -5,15 +5,18 @@ import ./storm { Cell, City }
 // The rain rate, in mm/h, that the city exceeds for 0.01% of a year.
 pub type Rate = F64 where 0.0 < it <= 10_000.0, "must be above 0 and at most 10000"
 
-// One trial's seconds of rain above the rate, which is g, and its weight w.
-pub data Reading { seconds: Size, weight: Integer } where not weight.negative
+pub data Reading {
+  seconds: Size,          // g, the trial's seconds of rain above the rate.
+  weight: Integer,        // w, for minutes a year.
+  storm_weight: Integer,  // u, for storms a year.
+} where not weight.negative and not storm_weight.negative
 
 // A study with no rate has no gauge, and its trials weigh nothing.
-pub const no_reading = Reading { seconds: 0, weight: Integer.from_int(0) }
-
-// Every float from the smallest radius up is a whole number of these, so no weight is rounded. The
-// unit cancels out of every figure.
-const weight_units_per_km = 2.0.powi(59)
+pub const no_reading = Reading {
+  seconds: 0,
+  weight: Integer.from_int(0),
+  storm_weight: Integer.from_int(0),
+}
 
 pub fn read(rate: Rate?, city: City, cell: Cell) -> Reading {
   claim if rate is some(limit) {
@@ -28,8 +31,15 @@ pub fn read(rate: Rate?, city: City, cell: Cell) -> Reading {
   }
 
   // Every trial's cell touches the city, but in real weather a wider one does so more often.
-  weight = Integer.from_float((city.radius_km + cell.radius_km) * weight_units_per_km)
-    else panic("the bounds on sites and storms keep a radius finite")
+  storm_weight = in_whole_units(city.radius_km + cell.radius_km)
 
-  Reading { seconds, weight }
+  // A cell at half the speed has twice the seconds, so each counts for half as much. Otherwise a
+  // few cells that stall would decide the minutes.
+  Reading { seconds, weight: storm_weight.mul(in_whole_units(cell.km_per_h)), storm_weight }
+}
+
+// Every float from the smallest radius or speed up is a whole number of these units, so no weight
+// is rounded. The unit cancels out of every figure.
+fn in_whole_units(amount: F64) -> Integer {
+  Integer.from_float(amount * 2.0.powi(59)) else panic("radii and speeds are bounded")
 }

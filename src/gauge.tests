@@ -18,11 +18,17 @@ test "roughness can take the rain on the gauge above the core rate" {
   expect read(100.0, city, Cell { ..smooth_cell, roughness: 1.0 }).seconds > 0
 }
 
-test "a weight is the two radii, and even the smallest isn't rounded" {
-  expect read(1.0, city, smooth_cell).weight == Integer.from_int(3 << 59)
+test "a storm's weight is the two radii, and even the smallest isn't rounded" {
+  expect read(1.0, city, smooth_cell).storm_weight == Integer.from_int(3 << 59)
 
   point = City { ..city, radius_km: 0.0 }
   radius_km = each(0.01, 0.01.nextafter(1.0), 999.9)
-  weight = read(1.0, point, Cell { ..smooth_cell, radius_km }).weight
+  weight = read(1.0, point, Cell { ..smooth_cell, radius_km }).storm_weight
   expect weight.to_float() == radius_km.ldexp(59)
+}
+
+test "the weight for minutes is that times the speed, and isn't rounded either" {
+  km_per_h = each(0.1, 0.1.nextafter(1.0), 36.0, 999.9)
+  reading = read(1.0, city, Cell { ..smooth_cell, km_per_h })
+  expect reading.weight.divide_to_float(reading.storm_weight) == km_per_h.ldexp(59)
 }

@@ -11,6 +11,7 @@ import ./weighted { GaugeSums }
 pub const smooth_cell = Cell {
   start: Point { x: -3.0, y: 0.0 },
   km_per_second: Point { x: 0.01, y: 0.0 },
+  km_per_h: 36.0,
   seconds: 601,
   radius_km: 1.0,
   core_mm_per_h: 100.0,

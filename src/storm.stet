@@ -74,6 +74,7 @@ spec fn City.holds(self, place: Point) -> Bool { not (mesh.distance(@center, pla
 pub data Cell {
   start: Point,
   km_per_second: Point,
+  km_per_h: F64,  // As it was drawn. The length of `km_per_second` is rounded by its heading.
   seconds: Size,  // How long it takes to cross the city.
   radius_km: F64,
   core_mm_per_h: F64,
@@ -91,7 +92,8 @@ pub fn Storms.draw_cell(self, city: City, seed: Int, trial: Int) -> Cell {
   var rng = random.stream(seed, trial)
   radius_km = @radius_km.draw(edit rng)
   core_mm_per_h = @core_mm_per_h.draw(edit rng)
-  speed = @speed_km_per_h.draw(edit rng) / 3600.0
+  km_per_h = @speed_km_per_h.draw(edit rng)
+  speed = km_per_h / 3600.0
   heading = @heading_degrees.draw(edit rng).to_radians()
   forward = Point { x: heading.sin(), y: heading.cos() }
 
@@ -104,6 +106,7 @@ pub fn Storms.draw_cell(self, city: City, seed: Int, trial: Int) -> Cell {
   Cell {
     start: city.center + forward.perpendicular().scale(aside) - forward.scale(half_track),
     km_per_second: forward.scale(speed),
+    km_per_h,
     seconds: whole_seconds + 1,  // The first is second 0.
     radius_km,
     core_mm_per_h,
@@ -123,6 +126,7 @@ spec fn is_drawn_from(storms: Storms, stream: random.Rng, cell: Cell) -> Bool {
   texture_seed = rng.next()
   forward = Point { x: degrees.to_radians().sin(), y: degrees.to_radians().cos() }
   identical((cell.radius_km, cell.core_mm_per_h), (radius_km, core_mm_per_h))
+    and identical(cell.km_per_h, km_per_h)
     and identical(cell.km_per_second, forward.scale(km_per_h / 3600.0))
     and identical(cell.roughness, storms.roughness)
     and cell.texture.seed == texture_seed

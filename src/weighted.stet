@@ -1,5 +1,5 @@
-// The weighted sums that the yearly figures come from. In each trial, w is the weight, g is the
-// gauge's seconds and s is the seconds of an outage.
+// The weighted sums that the yearly figures come from. In each trial, w is the weight for minutes,
+// u is the weight for storms, g is the gauge's seconds and s is the seconds of an outage.
 //
 // A sum of floats would depend on which worker came first, so these are exact whole numbers. Their
 // squares are too large even for an i128.
@@ -17,21 +17,28 @@ pub fn add_to(edit sum: Integer, more: Integer) {
 
 pub type GaugeSums {
   pub readonly wet_cells: Int = 0,
-  pub readonly seconds: Integer = zero,  // Σ(w·g)
-  pub readonly squares: Integer = zero,  // Σ(w·g)²
+  pub readonly seconds: Integer = zero,        // Σ(w·g)
+  pub readonly squares: Integer = zero,        // Σ(w·g)²
+  pub readonly storm_seconds: Integer = zero,  // Σ(u·g)
 }
 
 pub fn GaugeSums.new() -> GaugeSums { GaugeSums {} }
 
 pub fn GaugeSums.of_trial(reading: Reading) -> GaugeSums {
   seconds = reading.weight.mul_int(reading.seconds)
-  GaugeSums { wet_cells: Int(reading.seconds > 0), seconds, squares: seconds.mul(seconds) }
+  GaugeSums {
+    wet_cells: Int(reading.seconds > 0),
+    seconds,
+    squares: seconds.mul(seconds),
+    storm_seconds: reading.storm_weight.mul_int(reading.seconds),
+  }
 }
 
 pub spec fn GaugeSums.is_total_of(self, one: GaugeSums, other: GaugeSums) -> Bool {
   @wet_cells == one.wet_cells + other.wet_cells
     and @seconds.value() == one.seconds.value() + other.seconds.value()
     and @squares.value() == one.squares.value() + other.squares.value()
+    and @storm_seconds.value() == one.storm_seconds.value() + other.storm_seconds.value()
 }
 
 pub fn GaugeSums.add(edit self, other: GaugeSums) {
@@ -40,13 +47,14 @@ pub fn GaugeSums.add(edit self, other: GaugeSums) {
   @wet_cells += other.wet_cells
   add_to(edit @seconds, other.seconds)
   add_to(edit @squares, other.squares)
+  add_to(edit @storm_seconds, other.storm_seconds)
 }
 
 pub type PairSums {
   pub readonly primary: Integer = zero,  // Σ(w·s), as are the next two.
   pub readonly backup: Integer = zero,
   pub readonly joint: Integer = zero,
-  pub readonly storms: Integer = zero,          // Σw, for the trials that had a joint outage.
+  pub readonly storms: Integer = zero,          // Σu, for the trials that had a joint outage.
   pub readonly joint_squares: Integer = zero,   // Σ(w·s)²
   pub readonly joint_by_gauge: Integer = zero,  // Σ(w·s × w·g)
 }
@@ -65,7 +73,7 @@ pub fn PairSums.of_trial(reading: Reading, primary: Int, backup: Int, joint: Int
     primary: weight.mul_int(primary),
     backup: weight.mul_int(backup),
     joint: weighted_joint,
-    storms: if joint > 0 { weight } else { zero },
+    storms: if joint > 0 { reading.storm_weight } else { zero },
     joint_squares: weighted_joint.mul(weighted_joint),
     joint_by_gauge: weighted_joint.mul(weight).mul_int(reading.seconds),
   }

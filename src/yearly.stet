@@ -69,7 +69,7 @@ pub fn of_pair(network: Mesh, pair: Pair, sums: PairSums, gauge: GaugeSums) -> Y
     joint_minutes: within_year(joint),
     low_minutes: low,
     high_minutes: high,
-    storms: divide(sums.storms.mul_int(31_536), gauge.seconds.mul_int(10)),
+    storms: divide(sums.storms.mul_int(31_536), gauge.storm_seconds.mul_int(10)),
     availability_percent: availability_percent(sums.joint, gauge),
     verdict: pair.promise.map(promise => judge(low, high, allowed_minutes(promise))),
   }

@@ -13,13 +13,21 @@ const network = Mesh {
 const radios = Pair { name: "radios", primary: [2, 0], backup: [1, 2] }
 
 // The seconds of rain on the gauge, of the joint outage, and of each route's outage by itself.
-data Trial { gauge: u32, joint: u32 = 0, primary: u32 = 0, backup: u32 = 0, weight: u32 = 1 }
-  where weight > 0
+data Trial {
+  gauge: u32,
+  joint: u32 = 0,
+  primary: u32 = 0,
+  backup: u32 = 0,
+  weight: u32 = 1,
+  speed: u32 = 1,
+} where weight > 0 and speed > 0
 
 fn figures_of(trials: [Trial], pair: Pair = radios) -> Yearly? {
   var sums = PairSums.new(), gauge = GaugeSums.new()
   for trial in trials {
-    reading = Reading { seconds: trial.gauge, weight: Integer.from_int(trial.weight).shl(52) }
+    storm_weight = Integer.from_int(trial.weight).shl(52)
+    weight = storm_weight.mul_int(trial.speed).shl(52)
+    reading = Reading { seconds: trial.gauge, weight, storm_weight }
     joint = Int(trial.joint)
     sums.add(PairSums.of_trial(reading, joint + trial.primary, joint + trial.backup, joint))
     gauge.add(GaugeSums.of_trial(reading))

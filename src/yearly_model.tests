@@ -8,7 +8,7 @@ import ./study { Study }
 import ./yearly { Yearly }
 
 // `faded` says for each second which links are down.
-data Trial { w: F64, g: Int, faded: List<List<Bool>> }
+data Trial { w: F64, u: F64, g: Int, faded: List<List<Bool>> }
 
 pub type Run { plan: Study, trials: List<Trial> }
 
@@ -23,7 +23,13 @@ pub fn run(plan: Study, circle: City?, seed: Int, cells: Int) -> Run {
       plan.mesh.links.map(link => plain.is_faded(link, cell, second))
     })
 
-    Trial { w: city.radius_km + cell.radius_km, g: rain.count(now => now > rate), faded }
+    u = city.radius_km + cell.radius_km
+    Trial {
+      w: u * cell.km_per_second.length() * 3600.0,
+      u,
+      g: rain.count(now => now > rate),
+      faded,
+    }
   })
 
   Run { plan, trials }
@@ -56,13 +62,14 @@ pub fn Run.figures(self, pair: Pair) -> Yearly {
     or pair.backup.all(id => @plan.mesh.links[id].medium is :fiber)
   low = held(52.56 * q - e)
   high = if is_safe { 0.0 } else { held(52.56 * q + e + 3.0 * 52.56 / F64(@wet_cells())) }
+  storms = @trials.sum(trial => trial.u * F64(min(trial.both_down(pair.primary, pair.backup), 1)))
   Yearly {
     primary_minutes: @route_minutes(pair.primary),
     backup_minutes: @route_minutes(pair.backup),
     joint_minutes: held(52.56 * q),
     low_minutes: low,
     high_minutes: high,
-    storms: 3153.6 * @q(trial => min(trial.both_down(pair.primary, pair.backup), 1)),
+    storms: 3153.6 * storms / @trials.sum(trial => trial.u * F64(trial.g)),
     availability_percent: 100.0 * (525_600.0 - held(52.56 * q)) / 525_600.0,
     verdict: pair.promise.map(promise => {
       allowed = (100.0 - promise) * 5256.0

@@ -7,8 +7,8 @@ School   1,140      0.82%     10    3,421   3,259   34.98%
 
 Outage minutes a year, from 49 wet cells at 42 mm/h
 Pair     Primary  Backup  Joint    Low   High  Storms a year  Availability  Promise  Verdict
-Surgery    43.85   49.16  24.38  18.96  33.02           8.02      99.9953%  99.999%  broken
-School     17.16   16.54   5.95   2.75  12.36           3.05      99.9988%  99.999%  unsure
+Surgery    44.00   49.15  23.49  18.04  32.15           8.02      99.9955%  99.999%  broken
+School     16.57   15.12   5.20   2.34  11.27           3.05      99.9990%  99.999%  unsure
 
 Shared areas behind the joint outages, in 10 km squares
 Pair     Joint    Share  Center (km)  Nearest site  Links most to blame
@@ -17,8 +17,8 @@ School   1,140  100.00%  0.00, 0.00   Clinic        school-east + school-west
 
 Outage seconds by link, worst first
 Link         Outage  Of trials  Minutes a year
-clinic-west   9,782      7.06%           49.16
-clinic-east   8,794      6.35%           43.85
-school-east   3,421      2.47%           17.16
-school-west   3,259      2.35%           16.54
+clinic-west   9,782      7.06%           49.15
+clinic-east   8,794      6.35%           44.00
+school-east   3,421      2.47%           16.57
+school-west   3,259      2.35%           15.12
 hubs              0      0.00%            0.00

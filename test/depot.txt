@@ -9,7 +9,7 @@ Vault       0      0.00%      0        0       0        -
 
 Outage minutes a year, from 57 wet cells at 37.5 mm/h
 Pair    Primary  Backup  Joint    Low   High  Storms a year  Availability   Promise  Verdict
-Kiosk     45.45   45.45  45.45  38.00  55.67          14.70      99.9913%   99.995%  broken
+Kiosk     44.77   44.77  44.77  37.43  54.88          14.70      99.9914%   99.995%  broken
 Depot      0.00    0.00   0.00   0.00   2.77           0.00     100.0000%  99.9999%  unsure
 Stores     0.00    0.00   0.00   0.00   2.77           0.00     100.0000%   99.999%  kept
 Vault      0.00    0.00   0.00   0.00   0.00           0.00     100.0000%      100%  kept
@@ -24,8 +24,8 @@ Kiosk  8,345  100.00%  0.00, 0.00   Clinic        clinic-east + clinic-east
 
 Outage seconds by link, worst first
 Link         Outage  Of trials  Minutes a year
-clinic-west  10,983     14.59%           59.93
-clinic-east   8,345     11.09%           45.45
+clinic-west  10,983     14.59%           59.70
+clinic-east   8,345     11.09%           44.77
 hubs              0      0.00%            0.00
 depot-east        0      0.00%            0.00
 depot-west        0      0.00%            0.00

@@ -9,10 +9,10 @@ Library   1,224      1.49%     14    3,512   4,191   34.85%
 
 Outage minutes a year, from 50 wet cells at 42 mm/h
 Pair      Primary  Backup  Joint    Low   High  Storms a year  Availability  Promise  Verdict
-Surgery     46.18   46.75  24.57  19.34  32.94           7.73      99.9953%  99.999%  broken
-Pharmacy    46.18   46.75  24.57  19.34  32.94           7.73      99.9953%   99.99%  kept
-School      20.11   17.08   6.12   3.09  12.30           4.08      99.9988%  99.999%  unsure
-Library     17.08   20.11   6.12   3.09  12.30           4.08      99.9988%        -  -
+Surgery     45.95   45.85  23.36  18.08  31.80           7.73      99.9955%  99.999%  broken
+Pharmacy    45.95   45.85  23.36  18.08  31.80           7.73      99.9955%   99.99%  kept
+School      19.52   15.80   5.41   2.69  11.28           4.08      99.9989%  99.999%  unsure
+Library     15.80   19.52   5.41   2.69  11.28           4.08      99.9989%        -  -
 
 Shared areas behind the joint outages, in 10 km squares
 Pair      Joint    Share  Center (km)  Nearest site  Links most to blame
@@ -23,8 +23,8 @@ Library   1,224  100.00%  0.00, 0.00   Clinic        school-west + school-east
 
 Outage seconds by link, worst first
 Link         Outage  Of trials  Minutes a year
-clinic-east  10,038     12.26%           46.18
-clinic-west   9,957     12.16%           46.75
-school-east   4,191      5.12%           20.11
-school-west   3,512      4.29%           17.08
+clinic-east  10,038     12.26%           45.95
+clinic-west   9,957     12.16%           45.85
+school-east   4,191      5.12%           19.52
+school-west   3,512      4.29%           15.80
 hubs              0      0.00%            0.00
