@@ -632,3 +632,33 @@ test "with only one speed, it cancels out of every figure, to the last digit" wi
     }
   })
 }
+
+const masts: Str = embed "../test/masts.json"
+const masts_report: Str = embed "../test/masts.txt"
+
+test "routes along the same masts get the same blame from either end" with scenarios {
+  backward = masts
+    .replace(`["ab80", "bc80", "cd80"]`, `["cd80", "bc80", "ab80"]`)
+    .replace(`"ab38", "from": "A", "to": "B"`, `"ab38", "from": "B", "to": "A"`)
+    .replace(`"bc38", "from": "B", "to": "C"`, `"bc38", "from": "C", "to": "B"`)
+    .replace(`"cd38", "from": "C", "to": "D"`, `"cd38", "from": "D", "to": "C"`)
+  input = each(copy masts, backward)
+  with_tool(() => {
+    expect run_command("- --cells 10 --seed 3 --areas 4", input: input)
+      == CommandResult { stdout: masts_report }
+  })
+}
+
+const bend: Str = embed "../test/bend.json"
+const bend_findings: Str = embed "../test/bend-findings.json"
+
+test "a link that's written the other way around gets the same blame" with scenarios {
+  backward = bend
+    .replace(`["bc1", "ab1"]`, `["ab1", "bc1"]`)
+    .replace(`"ab2", "from": "A", "to": "B"`, `"ab2", "from": "B", "to": "A"`)
+  input = each(copy bend, backward)
+  with_tool(() => {
+    expect run_command("- --cells 10 --seed 3 --json", input: input)
+      == CommandResult { stdout: bend_findings }
+  })
+}
