@@ -91,3 +91,10 @@ spec fn gap_mm(cause: Cause, faded: Faded) -> F64 {
   other = faded.get(cause.backup_link) else return F64.infinity()
   mesh.distance_mm(one, other)
 }
+
+// Blame goes by which links are on each route, and not by the order that they're listed in.
+pub proof fn listing_is_ignored(pair: Pair, relisted: Pair, faded: Faded, grid: Grid) {
+  require is_permutation(pair.primary, relisted.primary)
+  require is_permutation(pair.backup, relisted.backup)
+  claim find_cause(pair, faded, grid) == find_cause(relisted, faded, grid)
+}

@@ -662,3 +662,14 @@ test "a link that's written the other way around gets the same blame" with scena
       == CommandResult { stdout: bend_findings }
   })
 }
+
+test "the way around that links and routes are written changes nothing" (seed: Int, wording: Int)
+    with scenarios {
+  set_time_limit(120s)
+  var rng = random.new(seed), same_rng = random.new(seed)
+  one = with_promises(model.any_study(edit rng), edit rng)
+  other = with_promises(model.any_study(edit same_rng, wording), edit same_rng)
+  with_tool(() => {
+    expect findings_for(one, seed, 1) == findings_for(other, seed, 1)
+  })
+}

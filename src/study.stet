@@ -247,6 +247,19 @@ fn build_link(entry: LinkEntry, sites: [Site], site_ids: Map<Text, Size>) -> Lin
   link
 }
 
+// Swapping a radio link's `from` and `to` gives the trials the very same link.
+pub proof fn direction_is_ignored(entry: LinkEntry, sites: [Site], site_ids: Map<Text, Size>) {
+  require entry.kind is :radio
+  claim if build_link(entry, sites, site_ids) returns one
+      and build_link(
+        LinkEntry { ..entry, from: entry.to, to: entry.from },
+        sites,
+        site_ids,
+      ) returns other {
+    identical(one, other)
+  }
+}
+
 fn LinkEntry.invalid(self, problem: Str) -> Invalid {
   Invalid { message: "link \"{@name}\": {problem}" }
 }
