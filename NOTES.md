@@ -26,6 +26,8 @@
 13. Two runs with the same circle, storms, seed and number of cells drive the same cells. So a link or
     a pair that's the same in both has the same outage seconds in both reports.
 14. A cell counts for as much in the minutes a year at any speed, but for rounding to whole seconds.
+15. Listing a route from its other end, or swapping a link's `from` and `to`, changes nothing in the
+    report.
 
 ## Other rules
 - A shared area is a square of a grid over the city. In a joint outage second, each faded link has a
@@ -60,8 +62,10 @@
   256 workers.
 - The grid has a square centered on the origin, and a square includes its west and south edges.
 - Edges and ties between places are settled to the nearest millimeter.
-- If several hot spots are equally near each other, the link that comes first on the primary route is
-  blamed, with the first such link on the backup route.
+- If several hot spots are equally near each other, the two with the most rain in that second are
+  blamed. That's added together, roughness included. If it ties too, blame goes to the primary link
+  that's first in the study's list of links, and then to the backup link that is.
+- Two radio links between the same two sites have the same hot spot, whichever way each is written.
 - Pairs that tie on seconds and cells, and links that tie on seconds, stay in the study's order.
   Areas that tie go from west to east, and then from south to north.
 - An area's causes that tie go by the study's order of their primary links, and then of their backup

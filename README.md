@@ -141,7 +141,10 @@ to the trials.
 - **The workers.** Each trial is handed out once, and the worker that gets it adds its seconds to the
   totals once. The order in which they do that changes no count of seconds.
 - **Blame.** Each joint second is charged to one faded link from each route. They're the two whose
-  hot spots, where the rain on them is hardest, are nearest each other.
+  hot spots, where the rain on them is hardest, are nearest each other. A tie goes to the two with the
+  most rain in that second, and then by the study's order of links.
+- **How it's written.** Swapping a radio link's `from` and `to` gives the trials the same link. The
+  order of a route's links changes no second's blame, assuming that no distance or rain is a NaN.
 - **The ranking.** Every link and pair is listed with its own seconds, worst first. A pair's areas are
   worst first too, and add up to its joint seconds.
 - **Yearly figures.** The gauge counts exactly the seconds with rain on it above the rate. Trials are
@@ -166,10 +169,12 @@ These are only tested:
   shortcuts.
 - That on the same circle, what two meshes share has the same figures in their finished reports.
 - That adding a fiber link, or a site with no radio link, changes no count in the finished report.
+- That listing a route from its other end, or swapping a link's ends, changes nothing in it.
 - The count of wet cells, the storms a year and the availability.
 - That a cell counts for as much in the minutes a year at any speed.
 - That the rate and the promises change no count in the finished report.
-- Where an outage happened: the hot spots, the square between them and its nearest site.
+- Where an outage happened: the hot spots, the square between them and its nearest site. That
+  includes two links between the same sites having the same hot spot.
 - The rest of the report: the links listed for an area, shared links, most ties, and the printing.
 
 The main tests are these:

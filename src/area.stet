@@ -1,6 +1,9 @@
 // Works out where in the city a joint outage happened.
+part proofs/area
+
 import ./fade { Faded }
 import ./mesh { LinkId, Pair, Point, mm_per_km, whole_mm }
+import ./storm { Cell }
 
 pub type SideKm = F64 where 0.01 <= it <= 1000.0, "must be 0.01 to 1000"
 
@@ -26,75 +29,169 @@ fn Grid.km_of(self, index: Int) -> F64 { F64(index) * whole_mm(@side_km) / mm_pe
 // A faded link from each route, and the square that lies midway between their hot spots.
 pub data Cause { square: Square, primary_link: LinkId, backup_link: LinkId }
 
-// Blames the two faded links whose hot spots are nearest each other, or in a tie the ones that come
-// first on their routes. Returns none unless both routes are down.
-pub fn find_cause(pair: Pair, faded: Faded, grid: Grid) -> Cause? {
+// A cause that may be blamed, with the hot spots of its two links.
+pub data Suspect { cause: Cause, primary_spot: Point, backup_spot: Point }
+
+// Returns the two faded links whose hot spots are nearest each other, and any others that are as
+// near. Returns none unless both routes are down.
+pub fn find_suspects(pair: Pair, faded: Faded, grid: Grid) -> List<Suspect>? {
   claim (result is not none)
     == (pair.primary.any(link => faded.has(link)) and pair.backup.any(link => faded.has(link)))
 
-  // A link that's working, or that's on neither route, is never blamed.
-  claim if result is some(cause) {
-    pair.primary.has(cause.primary_link)
-      and faded.has(cause.primary_link)
-      and pair.backup.has(cause.backup_link)
-      and faded.has(cause.backup_link)
-  }
+  claim if result is some(suspects) { are_suspects(suspects, pair, faded, grid) }
 
-  // The square is midway between their hot spots, and no other two are nearer each other.
-  claim if result is some(cause)
-      and faded.has(cause.primary_link)
-      and faded.has(cause.backup_link) {
-    cause.square == grid.square_of(faded[cause.primary_link].mix(faded[cause.backup_link], 0.5))
-  }
-
-  claim every link in pair.primary { is_no_farther(result, link, pair.backup, faded) }
-
-  var nearest: Cause? = none, nearest_mm = 0.0
+  var nearest = List<Suspect>(), nearest_mm = 0.0
   for at, primary_link in pair.primary {
-    // `nearest_mm` is the gap of the best cause so far, which no pair of links has beaten yet.
-    invariant if nearest is some(cause) { identical(nearest_mm, gap_mm(cause, faded)) }
-    invariant every link in pair.primary[..at] { is_no_farther(nearest, link, pair.backup, faded) }
+    invariant every suspect in nearest {
+      suspect.is_from(pair, faded, grid) and is_level(suspect.gap_mm(), nearest_mm)
+    }
+
+    invariant every link in pair.primary[..at] {
+      are_nearest(nearest, nearest_mm, link, pair.backup, faded)
+    }
 
     primary_spot = faded.get(primary_link) else continue
     for done, backup_link in pair.backup {
-      invariant if nearest is some(cause) { identical(nearest_mm, gap_mm(cause, faded)) }
-      invariant every link in pair.primary[..at] {
-        is_no_farther(nearest, link, pair.backup, faded)
+      invariant every suspect in nearest {
+        suspect.is_from(pair, faded, grid) and is_level(suspect.gap_mm(), nearest_mm)
       }
 
-      invariant is_no_farther(nearest, primary_link, pair.backup[..done], faded)
+      invariant every link in pair.primary[..at] {
+        are_nearest(nearest, nearest_mm, link, pair.backup, faded)
+      }
+
+      invariant are_nearest(nearest, nearest_mm, primary_link, pair.backup[..done], faded)
 
       backup_spot = faded.get(backup_link) else continue
       mm = mesh.distance_mm(primary_spot, backup_spot)
-      if nearest is none or mm < nearest_mm {
+      if mm < nearest_mm { nearest.clear() }
+      if nearest.is_empty() or mm == nearest_mm {
         square = grid.square_of(primary_spot.mix(backup_spot, 0.5))
-        (nearest, nearest_mm) = (Cause { square, primary_link, backup_link }, mm)
+        cause = Cause { square, primary_link, backup_link }
+        nearest.push(Suspect { cause, primary_spot, backup_spot })
+        nearest_mm = mm
       }
     }
   }
 
-  nearest
+  if nearest.is_empty() { none } else { nearest }
 }
 
-// Whether the cause's hot spots are as near each other as this link's is to any of the others'.
-spec fn is_no_farther(found: Cause?, link: LinkId, others: [LinkId], faded: Faded) -> Bool {
-  every other in others {
-    if faded.has(link) and faded.has(other) {
-      found is some(cause)
-        and not (mesh.distance_mm(faded[link], faded[other]) < gap_mm(cause, faded))
+// No other two hot spots are nearer each other, and none that are as near are left out.
+spec fn are_suspects(suspects: [Suspect], pair: Pair, faded: Faded, grid: Grid) -> Bool {
+  not suspects.is_empty() and every suspect in suspects {
+    suspect.is_from(pair, faded, grid) and every link in pair.primary {
+      are_nearest(suspects, suspect.gap_mm(), link, pair.backup, faded)
     }
   }
 }
 
-spec fn gap_mm(cause: Cause, faded: Faded) -> F64 {
-  one = faded.get(cause.primary_link) else return F64.infinity()
-  other = faded.get(cause.backup_link) else return F64.infinity()
-  mesh.distance_mm(one, other)
+// A link that's working, or that's on neither route, is never a suspect.
+spec fn Suspect.is_from(self, pair: Pair, faded: Faded, grid: Grid) -> Bool {
+  pair.primary.has(@cause.primary_link)
+    and pair.backup.has(@cause.backup_link)
+    and identical(faded.get(@cause.primary_link), some(@primary_spot))
+    and identical(faded.get(@cause.backup_link), some(@backup_spot))
+    and @cause.square == grid.square_of(@primary_spot.mix(@backup_spot, 0.5))
+}
+
+spec fn Suspect.gap_mm(self) -> F64 { mesh.distance_mm(@primary_spot, @backup_spot) }
+
+spec fn is_level(one: F64, other: F64) -> Bool { one == other or identical(one, other) }
+
+// Whether none of the others' hot spots is nearer than `mm` to this link's, and each that's just as
+// near makes a suspect with it.
+spec fn are_nearest(
+  suspects: [Suspect],
+  mm: F64,
+  link: LinkId,
+  others: [LinkId],
+  faded: Faded,
+) -> Bool {
+  every other in others {
+    if faded.has(link) and faded.has(other) {
+      gap = mesh.distance_mm(faded[link], faded[other])
+      not suspects.is_empty()
+        and not (gap < mm)
+        and if gap == mm {
+          any suspect in suspects {
+            suspect.cause.primary_link == link and suspect.cause.backup_link == other
+          }
+        }
+    }
+  }
+}
+
+// Blames the suspect whose hot spots have the most rain in this second. If that ties too, it goes
+// by the study's order of their primary links, and then of their backup links.
+pub fn blame(suspects: [Suspect], cell: Cell, second: Int) -> Cause? {
+  claim (result is none) == suspects.is_empty()
+  claim if result is some(cause) {
+    any blamed in suspects {
+      blamed.cause == cause and every other in suspects { not other.is_worse(blamed, cell, second) }
+    }
+  }
+
+  worst = try suspects.min_by(suspect => {
+    (-suspect.rain(cell, second), suspect.cause.primary_link, suspect.cause.backup_link)
+  })
+
+  worst.cause
+}
+
+fn Suspect.rain(self, cell: Cell, second: Int) -> F64 {
+  center = cell.center_at(second)
+  cell.rate_at(@primary_spot - center) + cell.rate_at(@backup_spot - center)
+}
+
+spec fn Suspect.is_worse(self, other: Suspect, cell: Cell, second: Int) -> Bool {
+  center = cell.center_at(second)
+  here = cell.rate_at(@primary_spot - center) + cell.rate_at(@backup_spot - center)
+  there = cell.rate_at(other.primary_spot - center) + cell.rate_at(other.backup_spot - center)
+  if here != there {
+    here > there
+  } else if @cause.primary_link != other.cause.primary_link {
+    @cause.primary_link < other.cause.primary_link
+  } else {
+    @cause.backup_link < other.cause.backup_link
+  }
 }
 
 // Blame goes by which links are on each route, and not by the order that they're listed in.
-pub proof fn listing_is_ignored(pair: Pair, relisted: Pair, faded: Faded, grid: Grid) {
+pub proof fn listing_is_ignored(
+  pair: Pair,
+  relisted: Pair,
+  faded: Faded,
+  grid: Grid,
+  cell: Cell,
+  second: Int,
+) {
   require is_permutation(pair.primary, relisted.primary)
   require is_permutation(pair.backup, relisted.backup)
-  claim find_cause(pair, faded, grid) == find_cause(relisted, faded, grid)
+  claim if find_suspects(pair, faded, grid) returns some(one)
+      and find_suspects(relisted, faded, grid) returns some(other)
+      and (every suspect in one { suspect.is_measured(cell, second) })
+      and (every suspect in other { suspect.is_measured(cell, second) }) {
+    blame(one, cell, second) == blame(other, cell, second)
+  }
+
+  if find_suspects(pair, faded, grid) returns some(one)
+      and find_suspects(relisted, faded, grid) returns some(other)
+      and (every suspect in one { suspect.is_measured(cell, second) })
+      and (every suspect in other { suspect.is_measured(cell, second) }) {
+    prove every suspect in one { is_among(suspect, other) } by {
+      is_still_a_suspect(suspect, one, pair, other, relisted, faded, grid)
+    }
+
+    prove every suspect in other { is_among(suspect, one) } by {
+      is_still_a_suspect(suspect, other, relisted, one, pair, faded, grid)
+    }
+
+    same_suspects_same_blame(one, other, pair, relisted, faded, grid, cell, second)
+  }
+}
+
+// The bounds on sites and storms rule out a NaN, but the prover can't see that.
+spec fn Suspect.is_measured(self, cell: Cell, second: Int) -> Bool {
+  not @gap_mm().is_nan() and not @rain(cell, second).is_nan()
 }

@@ -10,6 +10,7 @@ pub data Site { name: Text, at: Point }
 // A position in the mesh's list of links.
 pub type LinkId = Size
 
+// A study's links run from west to east, or else from south to north, whichever way it wrote them.
 pub data Link { name: Text, from: Point, to: Point, medium: Medium }
 pub type Medium = radio(Radio) | fiber
 pub data Radio { law: PowerLaw, margin_db: Margin }

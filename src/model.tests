@@ -11,7 +11,8 @@ import ./storm { Cell, City }
 import ./study { Study }
 
 // One second of one trial, with the hot spot of each link that's past its margin.
-data Second { trial: Int, spots: List<Point?> }
+data Second { trial: Int, spots: List<Spot?> }
+data Spot { at: Point, rain: F64 }
 
 // One second of a joint outage.
 data Joint { trial: Int, column: Int, row: Int, primary: Int, backup: Int }
@@ -59,8 +60,10 @@ pub fn city_of(network: Mesh) -> City {
   City { center, radius_km: (center - farthest).length() }
 }
 
-fn hot_spot(link: Link, cell: Cell, second: Int) -> Point? {
-  if plain.is_faded(link, cell, second) { fade.faded_links([link], cell, second)[0] } else { none }
+fn hot_spot(link: Link, cell: Cell, second: Int) -> Spot? {
+  if not plain.is_faded(link, cell, second) { return none }
+  at = fade.faded_links([link], cell, second)[0]
+  Spot { at, rain: plain.rain_on(at, cell, second) }
 }
 
 fn pair_finding(plan: Study, pair: Pair, seconds: [Second]) -> PairFinding {
@@ -87,15 +90,16 @@ fn pair_finding(plan: Study, pair: Pair, seconds: [Second]) -> PairFinding {
 }
 
 fn joint_in(second: Second, pair: Pair, side_km: F64) -> Joint? {
-  var candidates = List<(Int, Joint)>()
+  var candidates = List<((Int, F64, Int, Int), Joint)>()
   for primary in pair.primary {
     for backup in pair.backup {
       one = second.spots[primary] else continue
       other = second.spots[backup] else continue
-      middle = one.mix(other, 0.5)
+      middle = one.at.mix(other.at, 0.5)
       (column, row) = (square_number(middle.x, side_km), square_number(middle.y, side_km))
       joint = Joint { trial: second.trial, column, row, primary, backup }
-      candidates.push((squared_gap(one, other), joint))
+      rank = (squared_gap(one.at, other.at), -(one.rain + other.rain), joint.primary, joint.backup)
+      candidates.push((rank, joint))
     }
   }
 

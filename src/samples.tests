@@ -19,6 +19,9 @@ pub const smooth_cell = Cell {
   texture: perlin.Noise { grid_spacing: 0.5 },
 }
 
+// It rains as little on one hot spot as on another, so that settles no tie in blame.
+pub const dry_cell = Cell { ..smooth_cell, core_mm_per_h: 0.0 }
+
 pub fn radio_link(from: (F64, F64), to: (F64, F64), margin_db: F64) -> Link {
   Link {
     name: "radio",

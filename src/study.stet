@@ -159,13 +159,21 @@ fn build_mesh(file: StudyFile) -> Mesh {
 
 spec fn LinkEntry.describes(self, link: Link, sites: [SiteEntry]) -> Bool {
   link.name == @name
-    and (any site in sites {
-      site.name == @from and identical(link.from, Point { x: site.x_km, y: site.y_km })
-    })
-    and (any site in sites {
-      site.name == @to and identical(link.to, Point { x: site.x_km, y: site.y_km })
+    and (any one in sites {
+      one.name == @from and any other in sites {
+        other.name == @to
+          and joins(
+            link,
+            Point { x: one.x_km, y: one.y_km },
+            Point { x: other.x_km, y: other.y_km },
+          )
+      }
     })
     and @has_medium(link.medium)
+}
+
+spec fn joins(link: Link, one: Point, other: Point) -> Bool {
+  identical((link.from, link.to), (one, other)) or identical((link.from, link.to), (other, one))
 }
 
 spec fn LinkEntry.has_medium(self, medium: Medium) -> Bool {
@@ -221,15 +229,15 @@ fn build_link(entry: LinkEntry, sites: [Site], site_ids: Map<Text, Size>) -> Lin
       and entry.has_medium(result.medium)
       and site_ids.get(entry.from) is some(from)
       and from < sites.size
-      and identical(result.from, sites[from].at)
       and site_ids.get(entry.to) is some(to)
       and to < sites.size
-      and identical(result.to, sites[to].at)
+      and joins(result, sites[from].at, sites[to].at)
   }
 
   from = site_ids.get(entry.from) else fail entry.invalid("there's no site \"{entry.from}\"")
   to = site_ids.get(entry.to) else fail entry.invalid("there's no site \"{entry.to}\"")
-  var link = Link { name: entry.name, from: sites[from].at, to: sites[to].at, medium: :fiber }
+  (west, east) = west_first(sites[from].at, sites[to].at)
+  var link = Link { name: entry.name, from: west, to: east, medium: :fiber }
   match entry.kind {
     // Ignoring these would hide a radio link's outages if its kind were wrong.
     :fiber => if entry.ghz is not none or entry.polarization is not none {
@@ -247,9 +255,16 @@ fn build_link(entry: LinkEntry, sites: [Site], site_ids: Map<Text, Size>) -> Lin
   link
 }
 
+// Fades and hot spots are measured from one end, and rounding would tell the two ends apart. So a
+// link runs from west to east, or else from south to north, however it was written.
+fn west_first(one: Point, other: Point) -> (Point, Point) {
+  if (other.x, other.y) < (one.x, one.y) { (other, one) } else { (one, other) }
+}
+
 // Swapping a radio link's `from` and `to` gives the trials the very same link.
 pub proof fn direction_is_ignored(entry: LinkEntry, sites: [Site], site_ids: Map<Text, Size>) {
   require entry.kind is :radio
+  require every site in sites { site.at.is_finite() }
   claim if build_link(entry, sites, site_ids) returns one
       and build_link(
         LinkEntry { ..entry, from: entry.to, to: entry.from },

@@ -1,10 +1,11 @@
 // Counts the outage seconds of each link, route and pair.
 import big { Integer }
-import ./area { Cause, Grid }
+import ./area { Cause, Grid, Suspect }
 import ./count
 import ./fade { Faded }
 import ./gauge { Reading }
 import ./mesh { LinkId, Mesh, Pair }
+import ./storm { Cell }
 import ./trial { Spell }
 import ./weighted { GaugeSums, PairSums }
 
@@ -40,17 +41,41 @@ spec fn PairTally.is_sum_of(self, spells: [Spell]) -> Bool {
     and @joint_seconds == count.by_spell(spells, @pair.primary, @pair.backup)
 }
 
-// Each spell's seconds go to its own cause and no other, and the cell is blamed once if at all.
-spec fn PairTally.blames(self, spells: [Spell], grid: Grid) -> Bool {
+// Each second goes to its own cause and no other, and the cell is blamed once if at all.
+spec fn PairTally.blames(self, cell: Cell, spells: [Spell], grid: Grid) -> Bool {
   @joint_cells == Int(@joint_seconds > 0) and every cause: Cause {
     @charged(cause) == spells.sum(spell => {
-      if area.find_cause(@pair, spell.faded, grid) == cause { spell.end - spell.start } else { 0 }
+      if area.find_suspects(@pair, spell.faded, grid) is some(suspects) {
+        seconds_blamed(cause, suspects, cell, spell.start, spell.end)
+      } else {
+        0
+      }
     })
   }
 }
 
-fn PairTally.of_trial(pair: Pair, spells: [Spell], grid: Grid, reading: Reading) -> PairTally {
-  claim result.pair == pair and result.is_sum_of(spells) and result.blames(spells, grid)
+spec fn seconds_blamed(
+  cause: Cause,
+  suspects: [Suspect],
+  cell: Cell,
+  start: Size,
+  end: Size,
+) -> Int {
+  if suspects is [only] {
+    return if only.cause == cause { end - start } else { 0 }
+  }
+
+  range_list(start, end).count(second => area.blame(suspects, cell, second) == cause)
+}
+
+fn PairTally.of_trial(
+  pair: Pair,
+  cell: Cell,
+  spells: [Spell],
+  grid: Grid,
+  reading: Reading,
+) -> PairTally {
+  claim result.pair == pair and result.is_sum_of(spells) and result.blames(cell, spells, grid)
 
   var primary_seconds = 0, backup_seconds = 0, joint_seconds = 0, causes = Map<Cause, Int>()
   for spell in spells {
@@ -59,15 +84,39 @@ fn PairTally.of_trial(pair: Pair, spells: [Spell], grid: Grid, reading: Reading)
     if is_primary_down { primary_seconds += spell.seconds() }
     if is_backup_down { backup_seconds += spell.seconds() }
     if is_primary_down and is_backup_down {
-      cause = area.find_cause(pair, spell.faded, grid) else panic("both routes are down")
+      suspects = area.find_suspects(pair, spell.faded, grid) else panic("both routes are down")
       joint_seconds += spell.seconds()
-      causes.get_or_insert(cause, 0) += spell.seconds()
+      charge(edit causes, suspects, cell, spell)
     }
   }
 
   joint_cells = Int(joint_seconds > 0)
   sums = PairSums.of_trial(reading, primary_seconds, backup_seconds, joint_seconds)
   PairTally { pair, primary_seconds, backup_seconds, joint_seconds, joint_cells, causes, sums }
+}
+
+// A spell's hot spots stay put while the rain on them changes, so a tie is settled every second.
+fn charge(edit causes: Map<Cause, Int>, suspects: [Suspect], cell: Cell, spell: Spell) {
+  claim causes.values().sum() == (old causes).values().sum() + spell.end - spell.start
+  claim if every _, seconds in old causes { seconds > 0 } {
+    every _, seconds in causes { seconds > 0 }
+  }
+
+  claim every cause: Cause {
+    (causes.get(cause) else 0)
+      == ((old causes).get(cause) else 0)
+        + seconds_blamed(cause, suspects, cell, spell.start, spell.end)
+  }
+
+  if suspects is [only] {
+    causes.get_or_insert(only.cause, 0) += spell.seconds()
+    return
+  }
+
+  for second in spell.start..spell.end {
+    cause = area.blame(suspects, cell, second) else panic("there's a suspect")
+    causes.get_or_insert(cause, 0) += 1
+  }
 }
 
 spec fn PairTally.is_total_of(self, one: PairTally, other: PairTally) -> Bool {
@@ -145,13 +194,14 @@ pub fn Tally.new(network: Mesh) -> Tally {
 pub fn Tally.of_trial(
   network: Mesh,
   grid: Grid,
+  cell: Cell,
   spells: [Spell],
   reading: Reading = gauge.no_reading,
 ) -> Tally {
   claim result.trials == 1 and identical(result.spells, spells)
   claim result.link_seconds.size == network.links.size
   claim result.pairs.map(counts => counts.pair) == network.pairs
-  claim every counts in result.pairs { counts.blames(spells, grid) }
+  claim every counts in result.pairs { counts.blames(cell, spells, grid) }
 
   link_seconds = count_links(network.links.size, spells)
 
@@ -160,7 +210,7 @@ pub fn Tally.of_trial(
     if is_spared(pair.primary, link_seconds) and is_spared(pair.backup, link_seconds) {
       PairTally { pair }
     } else {
-      PairTally.of_trial(pair, spells, grid, reading)
+      PairTally.of_trial(pair, cell, spells, grid, reading)
     }
   })
 

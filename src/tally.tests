@@ -1,6 +1,6 @@
 import ./area { Square }
 import ./mesh { Point }
-import ./samples { figures, radio_link }
+import ./samples { dry_cell, figures, radio_link, smooth_cell }
 
 // The second pair's routes share link 1.
 const network = Mesh {
@@ -24,7 +24,7 @@ fn spell_of(seconds: Size, links: [LinkId]) -> Spell {
 fn tally_of(trials: [List<Spell>]) -> Tally {
   var tally = Tally.new(network)
   for spells in trials {
-    tally.add(Tally.of_trial(network, Grid { side_km: 1.0 }, spells))
+    tally.add(Tally.of_trial(network, Grid { side_km: 1.0 }, dry_cell, spells))
   }
 
   tally
@@ -60,6 +60,16 @@ test "joint seconds are charged to their causes" {
   ])
 }
 
+test "a tie is settled in each second of a spell, as the rain moves" {
+  // The cell passes from link 0's hot spot to link 1's, and is midway between them in second 300.
+  faded =
+    Map.of([(0, -0.5), (1, 0.5), (2, 0.0)], ((link, x)) => (LinkId(link), Point { x, y: 0.0 }))
+  spell = Spell { start: 290, end: 330, faded }
+  tally = Tally.of_trial(network, Grid { side_km: 9.0 }, smooth_cell, [spell])
+  expect tally.pairs[0].causes.map((cause, seconds) => (cause.primary_link, seconds))
+    == [(0, 11), (1, 29)]
+}
+
 type SampleLink = Int where 0 <= it < 4
 
 test "the order of the trials makes no difference" (trials: List<List<List<SampleLink>>>) {
@@ -80,7 +90,7 @@ test "each trial's outage and gauge seconds are weighted by its own weights" {
       storm_weight: Integer.from_int(storm_weight),
     }
 
-    tally.add(Tally.of_trial(network, Grid { side_km: 1.0 }, spells, reading))
+    tally.add(Tally.of_trial(network, Grid { side_km: 1.0 }, dry_cell, spells, reading))
   }
 
   sums = tally.pairs[0].sums

@@ -106,7 +106,7 @@ fn run_trial(plan: Study, seed: Int, number: Int) {
     spells = trial.drive(plan.mesh.links, own)
     identical(
       counted,
-      Tally.of_trial(plan.mesh, plan.grid, spells, gauge.read(plan.rate, plan.city, own)),
+      Tally.of_trial(plan.mesh, plan.grid, own, spells, gauge.read(plan.rate, plan.city, own)),
     )
   }
 
@@ -115,5 +115,6 @@ fn run_trial(plan: Study, seed: Int, number: Int) {
 
   cell = plan.storms.draw_cell(plan.city, seed, number)
   reading = gauge.read(plan.rate, plan.city, cell)
-  Ledger.record(Tally.of_trial(plan.mesh, plan.grid, trial.drive(plan.mesh.links, cell), reading))
+  spells = trial.drive(plan.mesh.links, cell)
+  Ledger.record(Tally.of_trial(plan.mesh, plan.grid, cell, spells, reading))
 }
