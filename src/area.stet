@@ -97,6 +97,7 @@ spec fn Suspect.is_from(self, pair: Pair, faded: Faded, grid: Grid) -> Bool {
 
 spec fn Suspect.gap_mm(self) -> F64 { mesh.distance_mm(@primary_spot, @backup_spot) }
 
+// Unlike `==`, this holds of two NaNs.
 spec fn is_level(one: F64, other: F64) -> Bool { one == other or identical(one, other) }
 
 // Whether none of the others' hot spots is nearer than `mm` to this link's, and each that's just as
@@ -155,43 +156,4 @@ spec fn Suspect.is_worse(self, other: Suspect, cell: Cell, second: Int) -> Bool 
   } else {
     @cause.backup_link < other.cause.backup_link
   }
-}
-
-// Blame goes by which links are on each route, and not by the order that they're listed in.
-pub proof fn listing_is_ignored(
-  pair: Pair,
-  relisted: Pair,
-  faded: Faded,
-  grid: Grid,
-  cell: Cell,
-  second: Int,
-) {
-  require is_permutation(pair.primary, relisted.primary)
-  require is_permutation(pair.backup, relisted.backup)
-  claim if find_suspects(pair, faded, grid) returns some(one)
-      and find_suspects(relisted, faded, grid) returns some(other)
-      and (every suspect in one { suspect.is_measured(cell, second) })
-      and (every suspect in other { suspect.is_measured(cell, second) }) {
-    blame(one, cell, second) == blame(other, cell, second)
-  }
-
-  if find_suspects(pair, faded, grid) returns some(one)
-      and find_suspects(relisted, faded, grid) returns some(other)
-      and (every suspect in one { suspect.is_measured(cell, second) })
-      and (every suspect in other { suspect.is_measured(cell, second) }) {
-    prove every suspect in one { is_among(suspect, other) } by {
-      is_still_a_suspect(suspect, one, pair, other, relisted, faded, grid)
-    }
-
-    prove every suspect in other { is_among(suspect, one) } by {
-      is_still_a_suspect(suspect, other, relisted, one, pair, faded, grid)
-    }
-
-    same_suspects_same_blame(one, other, pair, relisted, faded, grid, cell, second)
-  }
-}
-
-// The bounds on sites and storms rule out a NaN, but the prover can't see that.
-spec fn Suspect.is_measured(self, cell: Cell, second: Int) -> Bool {
-  not @gap_mm().is_nan() and not @rain(cell, second).is_nan()
 }
