@@ -29,8 +29,8 @@ is a share of the time that a cell was over the city, and isn't a yearly availab
 [Minutes a year, and promises](#minutes-a-year-and-promises).
 
 `--help` lists the options. The exit code is 1 for a mistake in the study, 2 for a wrong option or a
-file that can't be read, and 3 if the report couldn't be written. On four cores, 2,000 cells over a
-mesh of 1,000 radio links take about a minute.
+file that can't be read, and 3 if the report couldn't be written. Before you run a large mesh, see
+[Time and memory](#time-and-memory).
 
 ## Minutes a year, and promises
 Give the study `r001_mm_per_h`, the rain rate that your city exceeds for 0.01% of a year, and the
@@ -87,6 +87,41 @@ seconds, so any that differ come from your change.
 
 A wider circle needs more cells for as narrow a range, as more of them miss the mesh and the gauge.
 Each also takes longer to cross. So leave room for the sites that you plan, but not much more.
+
+## Time and memory
+The number of links alone doesn't tell you how long a run takes. Most of the work is measuring each
+radio link that's under heavy rain, in every second. So these make a run slow:
+
+- **Many radio links under one cell,** from a dense mesh, long links or wide cells.
+- **Links that fade easily,** at a high frequency or with little margin.
+- **Many seconds in a trial,** from slow cells, wide cells or a wide circle. Half the speed takes
+  twice the time.
+- **Thousands of pairs,** most of all if their routes are long or follow the same masts.
+
+Each worker holds all of one trial's faded links, for every second in which they or their hot spots
+change. So memory grows with the workers, and with cells that are wide or slow over many links. Fewer
+`--workers` need less.
+
+These were measured on four cores, with four workers:
+
+| Study | Radio links | 200 cells | 2,000 cells | Most memory |
+|-|-:|-:|-:|-:|
+| examples/harbor.json | 8 | 0.3 s | 2.4 s | 15 MB |
+| The same, with cells at 1 to 2 km/h | 8 | 6 s | 53 s | 19 MB |
+| 23 by 23 sites, 1 km apart, with 400 pairs and cells of 1 to 5 km radius | 1,012 | 6 s | 60 s | 38 MB |
+| The same, with cells of 40 to 60 km radius | 1,012 | 140 s | not run | 1.6 GB |
+| 500 customers, 0.3 km apart, each with links to two hubs, under the harbor's storms | 1,000 | 27 s | 195 s | 94 MB |
+
+[slow/times.sh](slow/times.sh) makes those studies, and times them on your machine.
+
+**To estimate a long run,** time your own study with `--cells 200`, and the same seed and workers.
+Time goes with the number of cells, so 2,000 take about ten times as long. Above, it was seven to ten
+times. If 200 are too slow, start with 20, but that guess can be out by a factor of two.
+
+Don't multiply the memory, which mostly depends on the largest trials and not on how many there are.
+But leave room, since a longer run meets larger ones. If your cells can stall, a short run may miss
+the slowest, and promise too little of both time and memory. To see the worst, also run a few cells
+with the speed's `max` set to its `min`.
 
 ## The study file
 It's JSON, as in [examples/harbor.json](examples/harbor.json).
