@@ -1,10 +1,7 @@
 # Notes
 
 ## Open questions
-- **Should a study's own circle be allowed to leave out a radio link?** The ticket that added `circle`
-  says that it's used "wherever the sites are", but doesn't lift rule 9. A link outside the circle
-  misses storms that would hit it, so its pair could look safer than it is, and a broken promise could
-  be called kept. Widening the circle would break rule 13. So for now such a study is refused.
+None.
 
 ## Rules that must always hold
 1. A pair's joint outage seconds never exceed either route's own outage seconds.

@@ -28,6 +28,10 @@ outage in which the other was down too, so 100% means that the worse route never
 is a share of the time that a cell was over the city, and isn't a yearly availability. For that, see
 [Minutes a year, and promises](#minutes-a-year-and-promises).
 
+A shared area lies midway between the two routes' nearest *hot spots*, where the rain on a faded link
+is hardest. So neither route need pass through it, and its nearest site may be on neither. To find
+what to rebuild, go by the links most to blame.
+
 `--help` lists the options. The exit code is 1 for a mistake in the study, 2 for a wrong option or a
 file that can't be read, and 3 if the report couldn't be written. Before you run a large mesh, see
 [Time and memory](#time-and-memory).
@@ -176,8 +180,8 @@ to the trials.
 - **The workers.** Each trial is handed out once, and the worker that gets it adds its seconds to the
   totals once. The order in which they do that changes no count of seconds.
 - **Blame.** Each joint second is charged to one faded link from each route. They're the two whose
-  hot spots, where the rain on them is hardest, are nearest each other. A tie goes to the two with the
-  most rain in that second, and then by the study's order of links.
+  hot spots are nearest each other. A tie goes to the two with the most rain in that second, and then
+  by the study's order of links.
 - **How it's written.** Swapping a radio link's `from` and `to` gives the trials the same link. The
   order of a route's links changes no second's blame, assuming that no distance or rain is a NaN.
 - **The ranking.** Every link and pair is listed with its own seconds, worst first. A pair's areas are

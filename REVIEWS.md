@@ -51,6 +51,9 @@ The first two have since been decided, both with a yes.
   and on a 100 km circle (51 s).
 
 ### For the owner to decide
+The first three have since been decided. A trial's weight now has its cell's speed in it, the circle
+is rightly refused, and README.md gives measured times in place of more speed.
+
 - **Should there be a warning when a few very slow cells decide the range?** They can get a broken
   promise called `kept`. In examples/promises.json, set `speed_km_per_h` to 0.1 to 60, and School's
   promise to 99.9993, which allows 3.68 minutes. School's true figure is about 4.4, and
@@ -60,7 +63,7 @@ The first two have since been decided, both with a yes.
   that stall, since 0 is refused.
 - **Should a circle be allowed to leave out a radio link?** The ticket says "wherever the sites are",
   but examples/circle.json with a `radius_km` of 2 exits with 1, naming the link. That keeps your
-  earlier rule, and gives no wrong figure. It's still the open question in NOTES.md.
+  earlier rule, and gives no wrong figure.
 - **Do wide storms over a large mesh need to be faster?** README.md gives about a minute for 2,000
   cells over 1,000 links. With `radius_km` of 40 to 60, the grid of test/large.sh took 25 s and 1.5 GB
   for 100 cells on four workers, so 2,000 would take about eight minutes. At 5 to 10 km/h, 8 cells
@@ -85,7 +88,8 @@ The first two have since been decided, both with a yes.
   under 20 MB), and the harbor typed in meters (48 s).
 
 ### For the owner to decide
-The second review's four points still stand. These are new:
+The second review's four points still stood, and these were new. All three have since been decided.
+Ties now go by the rain, README.md gives measured times, and the midway rule stays.
 
 - **Should a tie in blame be shared out?** Where two routes follow the same masts, most joint seconds
   can be ties, so the end that a route is listed from decides which area looks worst. Take the harbor's
