@@ -208,7 +208,8 @@ These are only tested:
   shortcuts.
 - That on the same circle, what two meshes share has the same figures in their finished reports.
 - That adding a fiber link, or a site with no radio link, changes no count in the finished report.
-- That listing a route from its other end, or swapping a link's ends, changes nothing in it.
+- That listing a route from its other end, or swapping a link's ends, changes nothing in the
+  finished report.
 - The count of wet cells, the storms a year and the availability.
 - That a cell counts for as much in the minutes a year at any speed.
 - That the rate and the promises change no count in the finished report.
@@ -224,6 +225,8 @@ The main tests are these:
 - The whole JSON report is compared with a second-by-second model, on small made-up studies. The
   counts are also compared for 5,000 cells, and for cells that take hours. Both use the program's own
   cells and hot spots, which have separate tests, but the model works out its own circle.
+- Small made-up studies are written down twice, with each link and route either way around, and the
+  two reports are compared.
 - The yearly figures are compared with the formulas in plain floats, on small made-up studies. Ties
   between a range and a promise have their own tests.
 - A seed's results are the same for different numbers of workers, to the last digit of every yearly
