@@ -142,7 +142,7 @@ It's JSON, as in [examples/harbor.json](examples/harbor.json).
 
 A pair's two routes must run between the same two different sites, or the study is refused. Either
 may be listed from either end. If a customer is served from two hubs, put a fiber link between the
-hubs and add it to one route, as in [test/clinic.json](test/clinic.json).
+hubs and add it to one route, as in [test/studies/clinic.json](test/studies/clinic.json).
 
 ## The model
 In each trial one cell crosses a circle, in a straight line. That's the study's `circle`, or else the

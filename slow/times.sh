@@ -13,7 +13,7 @@ seconds() {
 
 cp "$here/../examples/harbor.json" harbor.json
 sed 's/"min": 15, "max": 60/"min": 1, "max": 2/' harbor.json > slow-cells.json
-awk -v n=23 -v pairs=400 -v side=3 -f "$here/../test/grid.awk" > grid.json
+awk -v n=23 -v pairs=400 -v side=3 -f "$here/../test/studies/grid.awk" > grid.json
 sed 's/"min": 1, "max": 5/"min": 40, "max": 60/' grid.json > wide-cells.json
 awk -f "$here/hubs.awk" > hubs.json
 

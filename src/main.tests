@@ -22,7 +22,7 @@ test "the town's report" with scenarios {
   })
 }
 
-const town_report: Str = embed "../test/town.txt"
+const town_report: Str = embed "../test/expected/town.txt"
 
 test "the seed changes the report, and the number of workers doesn't" with scenarios {
   with_tool(() => {
@@ -53,7 +53,7 @@ test "the JSON keeps its field names" with scenarios {
   })
 }
 
-const town_findings: Str = embed "../test/town-findings.json"
+const town_findings: Str = embed "../test/expected/town.report.json"
 
 type Few = Int where 1 <= it <= 5
 
@@ -195,7 +195,7 @@ test "a customer can be served from two hubs that are joined by fiber" with scen
   })
 }
 
-const clinic_report: Str = embed "../test/clinic.txt"
+const clinic_report: Str = embed "../test/expected/clinic.txt"
 
 // The clinic's routes go on by fiber to a data center that's 400 km away.
 fn long_haul() -> Text {
@@ -317,10 +317,10 @@ test "a rate of 0 is refused" with scenarios {
   })
 }
 
-const surgery: Str = embed "../test/surgery.json"
-const surgery_dry: Str = embed "../test/surgery-dry.json"
+const surgery: Str = embed "../test/studies/surgery.json"
+const surgery_dry: Str = embed "../test/expected/surgery-no-wet-cells.report.json"
 
-const promises_report: Str = embed "../test/promises.txt"
+const promises_report: Str = embed "../test/expected/promises.txt"
 
 test "a promise is kept, broken or unsure, and the exit code is 0" with scenarios {
   with_tool(() => {
@@ -329,8 +329,8 @@ test "a promise is kept, broken or unsure, and the exit code is 0" with scenario
   })
 }
 
-const depot: Str = embed "../test/depot.json"
-const depot_report: Str = embed "../test/depot.txt"
+const depot: Str = embed "../test/studies/depot.json"
+const depot_report: Str = embed "../test/expected/depot.txt"
 
 test "a pair that never failed may yet do so, unless a route is all fiber" with scenarios {
   with_tool(() => {
@@ -339,8 +339,8 @@ test "a pair that never failed may yet do so, unless a route is all fiber" with 
   })
 }
 
-const surgery_75: Str = embed "../test/surgery-75.txt"
-const surgery_76: Str = embed "../test/surgery-76.txt"
+const surgery_75: Str = embed "../test/expected/surgery-29-wet-cells.txt"
+const surgery_76: Str = embed "../test/expected/surgery-30-wet-cells.txt"
 
 test "the 30th wet cell brings the yearly figures" with scenarios {
   with_tool(() => {
@@ -351,8 +351,8 @@ test "the 30th wet cell brings the yearly figures" with scenarios {
   })
 }
 
-const shed: Str = embed "../test/shed.json"
-const shed_report: Str = embed "../test/shed.txt"
+const shed: Str = embed "../test/studies/shed.json"
+const shed_report: Str = embed "../test/expected/shed.txt"
 
 test "nothing is down for more than the whole year" with scenarios {
   set_time_limit(120s)
@@ -463,8 +463,8 @@ test "a reader that goes away ends the tool with 141" with scenarios {
 }
 
 const circle: Str = embed "../examples/circle.json"
-const circle_report: Str = embed "../test/circle.txt"
-const circle_depot_report: Str = embed "../test/circle-depot.txt"
+const circle_report: Str = embed "../test/expected/circle.txt"
+const circle_depot_report: Str = embed "../test/expected/circle-with-new-customer.txt"
 
 test "on a study's own circle, a new radio customer changes nobody else's figures" with scenarios {
   var grown = adding(circle, "sites", [`{"name": "Depot", "x_km": 3.4, "y_km": -1.9}`])
@@ -486,7 +486,7 @@ test "on a study's own circle, a new radio customer changes nobody else's figure
   })
 }
 
-const circle_findings: Str = embed "../test/circle-findings.json"
+const circle_findings: Str = embed "../test/expected/circle-moved-with-no-rate.report.json"
 
 test "a circle leaves the JSON's form, and the grid, as they were" with scenarios {
   input = circle
@@ -502,7 +502,7 @@ test "a circle leaves the JSON's form, and the grid, as they were" with scenario
   })
 }
 
-const ducts: Str = embed "../test/ducts.json"
+const ducts: Str = embed "../test/studies/ducts.json"
 
 test "a study with no radio link has its own circle too" with scenarios {
   stdout = """
@@ -599,8 +599,8 @@ fn with_stricter_school() -> Text {
   promises.replace(backup, backup + "3")
 }
 
-const stalling_report: Str = embed "../test/stalling.txt"
-const circle_speeds_report: Str = embed "../test/circle-speeds.txt"
+const stalling_report: Str = embed "../test/expected/promises-with-stalling-cells.txt"
+const circle_speeds_report: Str = embed "../test/expected/promises-at-wide-speeds-on-a-circle.txt"
 
 test "speed weighs in the minutes a year, but not in the storms a year" with scenarios {
   stalling = with_speeds(with_stricter_school(), 0.1, 60.0)
@@ -633,8 +633,8 @@ test "with only one speed, it cancels out of every figure, to the last digit" wi
   })
 }
 
-const masts: Str = embed "../test/masts.json"
-const masts_report: Str = embed "../test/masts.txt"
+const masts: Str = embed "../test/studies/masts.json"
+const masts_report: Str = embed "../test/expected/masts.txt"
 
 test "routes along the same masts get the same blame from either end" with scenarios {
   backward = masts
@@ -649,8 +649,8 @@ test "routes along the same masts get the same blame from either end" with scena
   })
 }
 
-const bend: Str = embed "../test/bend.json"
-const bend_findings: Str = embed "../test/bend-findings.json"
+const bend: Str = embed "../test/studies/bend.json"
+const bend_findings: Str = embed "../test/expected/bend.report.json"
 
 test "a link that's written the other way around gets the same blame" with scenarios {
   backward = bend

@@ -38,7 +38,7 @@ pub fn figures(totals: Tally) -> (Int, Int, List<Int>, List<Integer>, List<PairT
 
 // A small town with quick cells, so that a trial is cheap. "square" goes around both sides of the
 // town, "shared" has a link on both routes, and "safe" has a route that's all fiber.
-pub const town: [u8] = embed "../test/town.json"
+pub const town: [u8] = embed "../test/studies/town.json"
 
 pub fn with_rate(source: [u8], mm_per_h: F64) -> List<u8> {
   source.replace(`"storms"`, "\"r001_mm_per_h\": {mm_per_h}, \"storms\"")
@@ -50,7 +50,7 @@ pub fn with_circle(source: Str, x_km: F64, y_km: F64, radius_km: F64) -> Text {
 }
 
 // A customer who's served by radio from two hubs, which are joined by fiber.
-pub const clinic: Str = embed "../test/clinic.json"
+pub const clinic: Str = embed "../test/studies/clinic.json"
 
 // A study with a rate, whose promises get each of the verdicts.
 pub const promises: Str = embed "../examples/promises.json"

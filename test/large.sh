@@ -48,7 +48,7 @@ sed 's/"radius_km": 9}/"radius_km": 1000}/' fixed.json | "$PROGRAM" - --cells 10
   grep -E '^100 cells, [0-9]{2},[0-9]{3},[0-9]{3} trial seconds'
 
 # A grid of 23 by 23 sites has 1,012 radio links.
-awk -v n=23 -v pairs=400 -v side=3 -f "$here/grid.awk" > grid.json
+awk -v n=23 -v pairs=400 -v side=3 -f "$here/studies/grid.awk" > grid.json
 
 "$PROGRAM" grid.json --cells 60 --json --workers 1 > alone
 "$PROGRAM" grid.json --cells 60 --json --workers 8 | cmp alone -

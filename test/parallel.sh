@@ -42,7 +42,7 @@ expect_busy 3 "$harbor" --workers 3
 expect_busy 2 "$harbor"  # By default there's one for each core.
 
 # Whatever makes a study large, the workers share that work, and don't queue for the ledger.
-grid() { awk -v n="$1" -v pairs="$2" -v side="$3" -f "$here/grid.awk"; }
+grid() { awk -v n="$1" -v pairs="$2" -v side="$3" -f "$here/studies/grid.awk"; }
 grid 40 1 1 > many-links.json
 grid 5 5000 1 > many-pairs.json
 grid 23 400 22 > long-routes.json

@@ -1,4 +1,4 @@
-# Prints a study for the scripts here. A grid of `n` by `n` sites, 1 km apart, is joined by radio
+# Prints a study for the scripts. A grid of `n` by `n` sites, 1 km apart, is joined by radio
 # links. Each of the `pairs` goes both ways around a block that's `side` links wide.
 function item(text) { printf "%s%s\n", comma, text; comma = "," }
 function list(name) { printf "], \"%s\": [\n", name; comma = "" }
