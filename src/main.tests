@@ -2,6 +2,7 @@
 import json
 import random
 import server/scenarios { CommandResult, run_command, start_command, write_file }
+import ./made_up { any_circle, any_study, with_or_without_circle, with_promises }
 import ./mesh { LinkId }
 import ./model
 import ./samples { adding, clinic, promises }
@@ -57,17 +58,10 @@ const town_findings: Str = embed "../test/expected/town.report.json"
 
 type Few = Int where 1 <= it <= 5
 
-// Tries a made-up study both as it is and with a circle of its own, which is returned too.
-fn with_or_without_circle(source: Str, edit rng: random.Rng) -> (Text, City?) {
-  if each(true, false) { return (source, none) }
-  city = model.any_circle(study.parse(source).mesh, edit rng)
-  (samples.with_circle(source, city.center.x, city.center.y, city.radius_km), city)
-}
-
 test "the findings for any small study are the model's" (seed: Int, cells: Few, count: Few)
     with scenarios {
   var rng = random.new(seed)
-  (source, city) = with_or_without_circle(model.any_study(edit rng), edit rng)
+  (source, city) = with_or_without_circle(any_study(edit rng), edit rng)
   with_tool(() => {
     outcome = run_command("- --json --seed={seed} --cells {cells} --workers {count}", input: source)
     expect json.decode<findings.Findings>(outcome.stdout)
@@ -109,7 +103,7 @@ fn counts_for(source: Str, seed: Int) -> findings.Findings {
 test "more fiber, or sites with no radio, change no count" (seed: Int, outposts: List<Outpost>)
     with scenarios {
   var rng = random.new(seed)
-  (bare, _) = with_or_without_circle(model.any_study(edit rng), edit rng)
+  (bare, _) = with_or_without_circle(any_study(edit rng), edit rng)
   source = each(bare, with_promises(bare, edit rng))
   if not source.contains(`"radio"`) { return }
   with_tool(() => {
@@ -383,18 +377,6 @@ test "the JSON's yearly figures have their names, and no promise has a null verd
   })
 }
 
-// Gives a made-up study a rate, and all but one of its pairs a promise. The model's floats can't
-// settle a tie, so only 0 and 100 are round numbers.
-fn with_promises(source: Str, edit rng: random.Rng) -> Text {
-  var promised: Text = source
-  for name in ["a", "b", "c"] {
-    percent = if rng.chance(0.8) { 100.0 - 0.1 * rng.float() } else { 100.0 * F64(rng.below(2)) }
-    promised = promised.replace("\"{name}\",", "\"{name}\", \"promise_percent\": {percent},")
-  }
-
-  promised.replace(`"storms"`, "\"r001_mm_per_h\": {1.0 + 60.0 * rng.float()}, \"storms\"")
-}
-
 fn findings_for(source: Str, seed: Int, count: Few) -> findings.Findings {
   outcome = run_command("- --json --seed={seed} --cells 80 --workers {count}", input: source)
   json.decode<findings.Findings>(outcome.stdout)
@@ -404,7 +386,7 @@ test "the yearly figures for any small study are the model's" (seed: Int, count:
     with scenarios {
   set_time_limit(120s)
   var rng = random.new(seed)
-  promised = with_promises(model.any_study(edit rng), edit rng)
+  promised = with_promises(any_study(edit rng), edit rng)
   (source, city) = with_or_without_circle(promised, edit rng)
   plan = study.parse(source)
   expected = yearly_model.run(plan, city, seed, 80)
@@ -431,7 +413,7 @@ test "the rate and promises change no count, and the workers no figure" (seed: I
     with scenarios {
   set_time_limit(120s)
   var rng = random.new(seed)
-  bare = model.any_study(edit rng)
+  bare = any_study(edit rng)
   source = with_promises(bare, edit rng)
   with_tool(() => {
     var found = findings_for(source, seed, count)
@@ -578,8 +560,8 @@ test "on the same circle, what two meshes share has the same figures" (seed: Int
     with scenarios {
   set_time_limit(120s)
   var rng = random.new(seed)
-  bare = with_promises(model.any_study(edit rng), edit rng)
-  snug = model.any_circle(study.parse(bare).mesh, edit rng)
+  bare = with_promises(any_study(edit rng), edit rng)
+  snug = any_circle(study.parse(bare).mesh, edit rng)
   city = City { ..snug, radius_km: snug.radius_km + 3.0 }  // This holds the sites on fiber too.
   before = samples.with_circle(bare, city.center.x, city.center.y, city.radius_km)
   after = with_customer(before, city, edit rng)
@@ -667,8 +649,8 @@ test "the way around that links and routes are written changes nothing" (seed: I
     with scenarios {
   set_time_limit(120s)
   var rng = random.new(seed), same_rng = random.new(seed)
-  one = with_promises(model.any_study(edit rng), edit rng)
-  other = with_promises(model.any_study(edit same_rng, wording), edit same_rng)
+  one = with_promises(any_study(edit rng), edit rng)
+  other = with_promises(any_study(edit same_rng, wording), edit same_rng)
   with_tool(() => {
     expect findings_for(one, seed, 1) == findings_for(other, seed, 1)
   })
