@@ -3,9 +3,9 @@ import json
 import random
 import ./mesh { Mesh, Point }
 import ./model
-import ./samples
 import ./storm { City }
 import ./study
+import ./study_edits { with_circle, with_rate }
 
 const site_count = 6
 
@@ -44,7 +44,15 @@ pub fn any_study(edit rng: random.Rng, wording: Int = 0) -> Text {
   rng.shuffle(edit links)
   """
     \{
-      "sites": [{sites.join(", ")}], "links": [{links.join(", ")}], "pairs": [{pairs.join(", ")}],
+      "sites": [
+        {sites.join(", ")}
+      ],
+      "links": [
+        {links.join(", ")}
+      ],
+      "pairs": [
+        {pairs.join(", ")}
+      ],
       "area_km": {[0.01, 0.3, 1.0][rng.below(3)]},
       "storms": \{
         "radius_km": \{"min": 0.7, "max": 2},
@@ -66,7 +74,7 @@ pub fn any_circle(network: Mesh, edit rng: random.Rng) -> City {
 pub fn with_or_without_circle(source: Str, edit rng: random.Rng) -> (Text, City?) {
   if each(true, false) { return (source, none) }
   city = any_circle(study.parse(source).mesh, edit rng)
-  (samples.with_circle(source, city.center.x, city.center.y, city.radius_km), city)
+  (with_circle(source, city.center.x, city.center.y, city.radius_km), city)
 }
 
 // Gives a made-up study a rate, and all but one of its pairs a promise. The model's floats can't
@@ -78,7 +86,7 @@ pub fn with_promises(source: Str, edit rng: random.Rng) -> Text {
     promised = promised.replace("\"{name}\",", "\"{name}\", \"promise_percent\": {percent},")
   }
 
-  promised.replace(`"storms"`, "\"r001_mm_per_h\": {1.0 + 60.0 * rng.float()}, \"storms\"")
+  with_rate(promised, 1.0 + 60.0 * rng.float())
 }
 
 fn link_name(one: Int, other: Int) -> Text { "{min(one, other)}-{max(one, other)}" }

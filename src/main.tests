@@ -5,8 +5,9 @@ import server/scenarios { CommandResult, run_command, start_command, write_file 
 import ./made_up { any_circle, any_study, with_or_without_circle, with_promises }
 import ./mesh { LinkId }
 import ./model
-import ./samples { adding, clinic, promises }
+import ./samples { clinic, promises }
 import ./storm { City }
+import ./study_edits { adding, with_circle, with_rate, with_speeds, without_rate }
 import ./yearly
 import ./yearly_model
 
@@ -63,8 +64,7 @@ test "the findings for any small study are the model's" (seed: Int, cells: Few, 
   var rng = random.new(seed)
   (source, city) = with_or_without_circle(any_study(edit rng), edit rng)
   with_tool(() => {
-    outcome = run_command("- --json --seed={seed} --cells {cells} --workers {count}", input: source)
-    expect json.decode<findings.Findings>(outcome.stdout)
+    expect findings_for(source, seed, "--cells {cells} --workers {count}")
       == model.findings_of(study.parse(source), city, seed, cells)
   })
 }
@@ -76,28 +76,29 @@ data Outpost { x_km: Km, y_km: Km, fiber_to: Few? }
 
 // The new sites and links go first, so that all the others change their positions.
 fn with_outposts(source: Str, outposts: [Outpost]) -> Text {
-  var sites: Text = `"sites": [`, links: Text = `"links": [`
-  links.add(`{"name": "new", "from": "s0", "to": "s1", "kind": "fiber"}, `)
+  var sites = List<Text>()
+  var links: List<Text> = [`{"name": "new", "from": "s0", "to": "s1", "kind": "fiber"}`]
   for at, outpost in outposts {
     name = "\"name\": \"new{at}\""
-    sites.add("\{{name}, \"x_km\": {outpost.x_km}, \"y_km\": {outpost.y_km}}, ")
+    sites.push("\{{name}, \"x_km\": {outpost.x_km}, \"y_km\": {outpost.y_km}}")
     other = outpost.fiber_to else continue
-    links.add("\{{name}, \"from\": \"new{at}\", \"to\": \"s{other}\", \"kind\": \"fiber\"}, ")
+    links.push("\{{name}, \"from\": \"new{at}\", \"to\": \"s{other}\", \"kind\": \"fiber\"}")
   }
 
-  source.replace(`"sites": [`, sites).replace(`"links": [`, links)
+  adding(adding(source, "sites", sites, :front), "links", links, :front)
 }
 
-// Leaves out all that an outpost may change: its link's row, and the site that's nearest an area.
-fn counts_for(source: Str, seed: Int) -> findings.Findings {
-  outcome = run_command("- --json --seed={seed} --cells 4", input: source)
-  var found = json.decode<findings.Findings>(outcome.stdout)
-  found.links.retain(link => not link.name.starts_with("new"))
-  for edit pair in found.pairs {
+// Leaves out the rows of new links and pairs, and the site that's nearest an area, which may be
+// new.
+fn without_new(take found: findings.Findings) -> findings.Findings {
+  var rest = found
+  rest.links.retain(link => not link.name.starts_with("new"))
+  rest.pairs.retain(pair => pair.name != "new")
+  for edit pair in rest.pairs {
     for edit square in pair.areas { square.nearest_site = "" }
   }
 
-  found
+  rest
 }
 
 test "more fiber, or sites with no radio, change no count" (seed: Int, outposts: List<Outpost>)
@@ -107,7 +108,8 @@ test "more fiber, or sites with no radio, change no count" (seed: Int, outposts:
   source = each(bare, with_promises(bare, edit rng))
   if not source.contains(`"radio"`) { return }
   with_tool(() => {
-    expect counts_for(with_outposts(source, outposts), seed) == counts_for(source, seed)
+    expect without_new(findings_for(with_outposts(source, outposts), seed, "--cells 4"))
+      == without_new(findings_for(source, seed, "--cells 4"))
   })
 }
 
@@ -293,8 +295,7 @@ test "with no radio link, cells are aimed at all the sites" with scenarios {
 }
 
 test "promises with no rate are refused, by the first pair that has one" with scenarios {
-  source = promises
-    .replace(`"r001_mm_per_h": 42,`, "")
+  source = without_rate(promises)
     .replace(`["school-west", "hubs"], "promise_percent": 99.999`, `["school-west", "hubs"]`)
   stderr = "storm-trials: study.json: the promise_percent of \"Surgery\" needs the study's "
     + "r001_mm_per_h\n"
@@ -304,7 +305,7 @@ test "promises with no rate are refused, by the first pair that has one" with sc
 }
 
 test "a rate of 0 is refused" with scenarios {
-  source = promises.replace(`"r001_mm_per_h": 42`, `"r001_mm_per_h": 0`)
+  source = with_rate(promises, 0.0)
   stderr = "storm-trials: study.json: \"r001_mm_per_h\": must be above 0 and at most 10000\n"
   with_tool(() => {
     expect run_study(source) == CommandResult { exit_code: 1, stderr }
@@ -357,7 +358,7 @@ test "nothing is down for more than the whole year" with scenarios {
 }
 
 test "with too few wet cells, the JSON's yearly figures are null" with scenarios {
-  input = surgery.replace(`"r001_mm_per_h": 42`, `"r001_mm_per_h": 160`)
+  input = with_rate(surgery, 160.0)
   with_tool(() => {
     expect run_command("- --cells 3 --seed 1 --json", input: input)
       == CommandResult { stdout: surgery_dry }
@@ -377,8 +378,8 @@ test "the JSON's yearly figures have their names, and no promise has a null verd
   })
 }
 
-fn findings_for(source: Str, seed: Int, count: Few) -> findings.Findings {
-  outcome = run_command("- --json --seed={seed} --cells 80 --workers {count}", input: source)
+fn findings_for(source: Str, seed: Int, options: Str) -> findings.Findings {
+  outcome = run_command("- --json --seed={seed} {options}", input: source)
   json.decode<findings.Findings>(outcome.stdout)
 }
 
@@ -391,7 +392,7 @@ test "the yearly figures for any small study are the model's" (seed: Int, count:
   plan = study.parse(source)
   expected = yearly_model.run(plan, city, seed, 80)
   with_tool(() => {
-    found = findings_for(source, seed, count)
+    found = findings_for(source, seed, "--cells 80 --workers {count}")
     expect found.wet_cells == expected.wet_cells()
     for id, link in plan.mesh.links {
       listed = found.links.first_where(other => other.name == link.name) else panic("it's listed")
@@ -416,13 +417,13 @@ test "the rate and promises change no count, and the workers no figure" (seed: I
   bare = any_study(edit rng)
   source = with_promises(bare, edit rng)
   with_tool(() => {
-    var found = findings_for(source, seed, count)
-    expect found == findings_for(source, seed, 1)
+    var found = findings_for(source, seed, "--cells 80 --workers {count}")
+    expect found == findings_for(source, seed, "--cells 80 --workers 1")
 
     found.wet_cells = none
     for edit pair in found.pairs { pair.yearly = none }
     for edit link in found.links { link.yearly_minutes = none }
-    expect found == findings_for(bare, seed, 1)
+    expect found == findings_for(bare, seed, "--cells 80 --workers 1")
   })
 }
 
@@ -471,12 +472,11 @@ test "on a study's own circle, a new radio customer changes nobody else's figure
 const circle_findings: Str = embed "../test/expected/circle-moved-with-no-rate.report.json"
 
 test "a circle leaves the JSON's form, and the grid, as they were" with scenarios {
-  input = circle
+  input = without_rate(circle)
     .replace(
       `"x_km": 0.5, "y_km": -0.25, "radius_km": 4`,
       `"x_km": -1, "y_km": 1, "radius_km": 5.5`,
     )
-    .replace(`"r001_mm_per_h": 42,`, "")
     .replace(`, "promise_percent": 99.999`, "")
   with_tool(() => {
     expect run_command("- --cells 40 --seed 2 --json", input: input)
@@ -532,28 +532,15 @@ test "a circle that leaves out a radio link gives no report" with scenarios {
 fn with_customer(source: Str, city: City, edit rng: random.Rng) -> Text {
   bearing = (360.0 * rng.float()).to_radians()
   at = city.center + mesh.Point { x: bearing.sin(), y: bearing.cos() }.scale(city.radius_km)
-  site = "\{\"name\": \"new\", \"x_km\": {at.x}, \"y_km\": {at.y}}, "
-  links = `{"name": "new0", "from": "new", "to": "s0", "kind": "radio", "ghz": 80, "margin_db": 1},`
-    + `{"name": "new1", "from": "s1", "to": "new", "kind": "radio", "ghz": 38, "margin_db": 2},`
-  source
-    .replace(`"sites": [`, `"sites": [` + site)
-    .replace(`"links": [`, `"links": [` + links)
-    .replace(
-      `"pairs": [`,
-      `"pairs": [{"name": "new", "primary": ["new0"], "backup": ["new1", "0-1"]},`,
-    )
-}
+  sites: List<Text> = ["\{\"name\": \"new\", \"x_km\": {at.x}, \"y_km\": {at.y}}"]
+  links: List<Text> = [
+    `{"name": "new0", "from": "new", "to": "s0", "kind": "radio", "ghz": 80, "margin_db": 1}`,
+    `{"name": "new1", "from": "s1", "to": "new", "kind": "radio", "ghz": 38, "margin_db": 2}`,
+  ]
 
-// Leaves out the new customer's rows, and the site that's nearest an area, which may be its own.
-fn without_customer(take found: findings.Findings) -> findings.Findings {
-  var rest = found
-  rest.links.retain(link => not link.name.starts_with("new"))
-  rest.pairs.retain(pair => pair.name != "new")
-  for edit pair in rest.pairs {
-    for edit square in pair.areas { square.nearest_site = "" }
-  }
-
-  rest
+  pairs: List<Text> = [`{"name": "new", "primary": ["new0"], "backup": ["new1", "0-1"]}`]
+  linked = adding(adding(source, "sites", sites, :front), "links", links, :front)
+  adding(linked, "pairs", pairs, :front)
 }
 
 test "on the same circle, what two meshes share has the same figures" (seed: Int, count: Few)
@@ -563,16 +550,12 @@ test "on the same circle, what two meshes share has the same figures" (seed: Int
   bare = with_promises(any_study(edit rng), edit rng)
   snug = any_circle(study.parse(bare).mesh, edit rng)
   city = City { ..snug, radius_km: snug.radius_km + 3.0 }  // This holds the sites on fiber too.
-  before = samples.with_circle(bare, city.center.x, city.center.y, city.radius_km)
+  before = with_circle(bare, city.center.x, city.center.y, city.radius_km)
   after = with_customer(before, city, edit rng)
   with_tool(() => {
-    expect without_customer(findings_for(after, seed, count))
-      == without_customer(findings_for(before, seed, 1))
+    expect without_new(findings_for(after, seed, "--cells 80 --workers {count}"))
+      == without_new(findings_for(before, seed, "--cells 80 --workers 1"))
   })
-}
-
-fn with_speeds(source: Str, min: F64, max: F64) -> Text {
-  source.replace(`{"min": 40, "max": 80}`, "\{\"min\": {min}, \"max\": {max}}")
 }
 
 // School is promised 3.68 minutes a year, and a long run gives it 4.33.
@@ -586,7 +569,7 @@ const circle_speeds_report: Str = embed "../test/expected/promises-at-wide-speed
 
 test "speed weighs in the minutes a year, but not in the storms a year" with scenarios {
   stalling = with_speeds(with_stricter_school(), 0.1, 60.0)
-  on_circle = samples.with_circle(with_speeds(with_stricter_school(), 1.0, 400.0), 0.5, -0.25, 4.0)
+  on_circle = with_circle(with_speeds(with_stricter_school(), 1.0, 400.0), 0.5, -0.25, 4.0)
   with_tool(() => {
     expect run_command("- --cells 300 --seed 54", input: stalling)
       == CommandResult { stdout: stalling_report }
@@ -598,8 +581,7 @@ test "speed weighs in the minutes a year, but not in the storms a year" with sce
 // These are the digits that the two radii alone give as a weight.
 test "with only one speed, it cancels out of every figure, to the last digit" with scenarios {
   with_tool(() => {
-    outcome = run_command("- --cells 150 --json", input: with_speeds(promises, 47.3, 47.3))
-    found = json.decode<findings.Findings>(outcome.stdout)
+    found = findings_for(with_speeds(promises, 47.3, 47.3), 1, "--cells 150")
     expect found.links.map(link => link.yearly_minutes else none)
       == [45.9771175607657, 45.828877148062965, 19.513374067819317, 15.814111570166858, 0.0]
     expect (found.pairs[2].yearly else none) == yearly.Yearly {
@@ -652,6 +634,7 @@ test "the way around that links and routes are written changes nothing" (seed: I
   one = with_promises(any_study(edit rng), edit rng)
   other = with_promises(any_study(edit same_rng, wording), edit same_rng)
   with_tool(() => {
-    expect findings_for(one, seed, 1) == findings_for(other, seed, 1)
+    expect findings_for(one, seed, "--cells 80 --workers 1")
+      == findings_for(other, seed, "--cells 80 --workers 1")
   })
 }

@@ -38,27 +38,10 @@ pub fn figures(totals: Tally) -> (Int, Int, List<Int>, List<Integer>, List<PairT
 
 // A small town with quick cells, so that a trial is cheap. "square" goes around both sides of the
 // town, "shared" has a link on both routes, and "safe" has a route that's all fiber.
-pub const town: [u8] = embed "../test/studies/town.json"
-
-pub fn with_rate(source: [u8], mm_per_h: F64) -> List<u8> {
-  source.replace(`"storms"`, "\"r001_mm_per_h\": {mm_per_h}, \"storms\"")
-}
-
-pub fn with_circle(source: Str, x_km: F64, y_km: F64, radius_km: F64) -> Text {
-  circle = "\{\"x_km\": {x_km}, \"y_km\": {y_km}, \"radius_km\": {radius_km}}"
-  source.replace(`"storms"`, "\"circle\": {circle}, \"storms\"")
-}
+pub const town: Str = embed "../test/studies/town.json"
 
 // A customer who's served by radio from two hubs, which are joined by fiber.
 pub const clinic: Str = embed "../test/studies/clinic.json"
 
 // A study with a rate, whose promises get each of the verdicts.
 pub const promises: Str = embed "../examples/promises.json"
-
-// Adds entries to the end of a study's "sites", "links" or "pairs". The list has to close on a line
-// of its own.
-pub fn adding(source: Str, list: Str, entries: [Text]) -> Text {
-  (before, some(rest)) = source.cut_text("\"{list}\": [") else panic("the study has that list")
-  (old_entries, some(after)) = rest.cut_text("\n  ]") else panic("the list closes")
-  "{before}\"{list}\": [{old_entries}, {entries.join(", ")}\n  ]{after}"
-}

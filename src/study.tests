@@ -1,7 +1,7 @@
 import random
 import ./fade
-import ./samples { adding, with_circle }
 import ./storm { Spread }
+import ./study_edits { adding, with_circle, with_field, with_rate }
 
 const sample = """
   \{
@@ -249,23 +249,21 @@ test "with no links, a seed's cells depend on every site, but not on the areas" 
   expect first_cell(bare.replace(`"x_km": 6`, `"x_km": 60`)) != first_cell(bare)
 }
 
-fn promising(percent: Str, rate: Str) -> Text {
-  sample
-    .replace(`["ac"]`, "[\"ac\"], \"promise_percent\": {percent}")
-    .replace(`"storms":`, "\"r001_mm_per_h\": {rate}, \"storms\":")
+fn promising(percent: F64, rate: F64) -> Text {
+  with_rate(sample.replace(`["ac"]`, "[\"ac\"], \"promise_percent\": {percent}"), rate)
 }
 
 test "a study has the rate and the promise that its file gives, or none" {
-  plan = parse(promising("99.995", "37.5"))
+  plan = parse(promising(99.995, 37.5))
   expect plan.rate == 37.5 and plan.mesh.pairs[0].promise == 99.995
   expect parse(sample).rate is none and parse(sample).mesh.pairs[0].promise is none
 }
 
 test "the rate and a promise have to be in range" {
-  expect problem_in(promising(each("0", "100"), each("1e-300", "10000"))) == "nothing"
-  expect problem_in(promising(each("-1e-9", "100.000001"), "42"))
+  expect problem_in(promising(each(0.0, 100.0), each(1e-300, 10_000.0))) == "nothing"
+  expect problem_in(promising(each(-1e-9, 100.000001), 42.0))
     == `"pairs[0].promise_percent": must be 0 to 100`
-  expect problem_in(promising("99", each("0", "-1", "10000.000001")))
+  expect problem_in(promising(99.0, each(0.0, -1.0, 10_000.000001)))
     == `"r001_mm_per_h": must be above 0 and at most 10000`
 }
 
@@ -294,7 +292,7 @@ test "a circle's numbers may be at their bounds, but not past them" {
 }
 
 fn problem_with_circle(fields: Str) -> Text {
-  problem_with(`"storms"`, "\"circle\": \{{fields}}, \"storms\"")
+  problem_in(with_field(sample, "circle", "\{{fields}}"))
 }
 
 test problem_with_circle {

@@ -2,7 +2,8 @@ import big { Integer }
 import random
 import ./mesh { LinkId }
 import ./plain
-import ./samples { figures }
+import ./samples { figures, town }
+import ./study_edits { with_rate, with_speeds }
 
 data PairCounts { primary: Int = 0, backup: Int = 0, joint: Int = 0, cells: Int = 0 }
 data Counts { trials: Int, seconds: Int, links: List<Int>, pairs: List<PairCounts> }
@@ -51,16 +52,12 @@ fn count_plainly(plan: Study, seed: Int, cells: Int) -> Counts {
 type Few = Int where 1 <= it <= 6
 
 test "the workers agree with a plain count" (seed: Int, cells: Few, workers: Few) {
-  plan = study.parse(samples.town)
+  plan = study.parse(town)
   expect counts_of(run_trials(plan, seed, cells, workers)) == count_plainly(plan, seed, cells)
 }
 
-fn town_with_speeds(min: F64, max: F64) -> Study {
-  study.parse(samples.town.replace(`"min": 400, "max": 600`, "\"min\": {min}, \"max\": {max}"))
-}
-
 test "slow cells, which take hours to cross, agree with a plain count" {
-  plan = town_with_speeds(0.5, 0.6)
+  plan = study.parse(with_speeds(town, 0.5, 0.6))
   counts = counts_of(run_trials(plan, 1, 2, 2))
   expect counts == count_plainly(plan, 1, 2)
   expect counts.pairs[1].joint > 3600
@@ -68,12 +65,12 @@ test "slow cells, which take hours to cross, agree with a plain count" {
 
 test "a long run agrees with a plain count" {
   set_time_limit(120s)
-  plan = town_with_speeds(1000.0, 1000.0)
+  plan = study.parse(with_speeds(town, 1000.0, 1000.0))
   expect counts_of(run_trials(plan, -1, 5000, 4)) == count_plainly(plan, -1, 5000)
 }
 
 test "the most workers can share a single cell" {
-  plan = study.parse(samples.town)
+  plan = study.parse(town)
   expect counts_of(run_trials(plan, 1, 1, 256)) == count_plainly(plan, 1, 1)
 }
 
@@ -87,7 +84,7 @@ fn are_joint_tallies_in_bounds() -> Bool {
 }
 
 test "however the workers take turns, joint tallies stay in bounds and the result is the same" {
-  plan = study.parse(each(copy samples.town, samples.with_rate(samples.town, 5.0)))
+  plan = study.parse(each(copy town, with_rate(town, 5.0)))
   alone = run_trials(plan, 1, 6, 1)
   expect alone.pairs[1].joint_cells >= 2
     and alone.pairs[1].joint_seconds < alone.pairs[1].backup_seconds
@@ -102,7 +99,7 @@ test "however the workers take turns, joint tallies stay in bounds and the resul
 }
 
 test "run_trials gives one worker's result, in any order that several take" {
-  plan = study.parse(each(copy samples.town, samples.with_rate(samples.town, 5.0)))
+  plan = study.parse(each(copy town, with_rate(town, 5.0)))
   together = simulate(only: [], () => run_trials(plan, 2, 5, 4))
   expect figures(together) == figures(run_trials(plan, 2, 5, 1))
 }
@@ -124,8 +121,8 @@ test "a cell counts for as much in the minutes a year at any speed" (seed: Int) 
   var rng = random.new(seed)
   speed = 0.1 * 5000.0.pow(rng.float())
   times = 2.0.powi(rng.between(1, (1000.0 / speed).log2().floor().to_int_clamped(1, 13)))
-  slow_plan = Study { ..town_with_speeds(speed, speed), rate: 5.0 }
-  fast_plan = Study { ..town_with_speeds(speed * times, speed * times), rate: 5.0 }
+  slow_plan = study.parse(with_rate(with_speeds(town, speed, speed), 5.0))
+  fast_plan = study.parse(with_rate(with_speeds(town, speed * times, speed * times), 5.0))
   (slow, fast) = (run_trials(slow_plan, seed, 1, 1), run_trials(fast_plan, seed, 1, 1))
 
   cell = slow_plan.storms.draw_cell(slow_plan.city, seed, 0)
