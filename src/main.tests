@@ -1,39 +1,61 @@
-// These tests run the real main on a simulated machine.
+// These tests run the real main on a simulated machine. They cover the command line, and those in
+// command/ use the same helpers to try the rules, one subject to a file.
 import json
 import random
 import server/scenarios { CommandResult, run_command, start_command, write_file }
 import ./made_up { any_circle, any_study, with_or_without_circle, with_promises }
 import ./mesh { LinkId }
 import ./model
-import ./samples { clinic, promises }
+import ./samples { clinic, harbor, promises }
 import ./storm { City }
 import ./study_edits { adding, with_circle, with_rate, with_speeds, without_rate }
 import ./yearly
 import ./yearly_model
 
-fn with_tool(scene: fn()) {
+pub fn with_tool(scene: fn()) {
   scenarios.run(main, autostart: false, () => {
     write_file("town.json", samples.town)
     scene()
   })
 }
 
-test "the town's report" with scenarios {
-  with_tool(() => {
-    expect run_command("town.json --cells 8 --areas 2") == CommandResult { stdout: town_report }
-  })
+pub fn run_study(source: Str) -> CommandResult {
+  write_file("study.json", source)
+  run_command("study.json --cells 12 --seed 1")
 }
 
-const town_report: Str = embed "../test/expected/town.txt"
+pub fn findings_for(source: Str, seed: Int, options: Str) -> findings.Findings {
+  outcome = run_command("- --json --seed={seed} {options}", input: source)
+  json.decode<findings.Findings>(outcome.stdout)
+}
+
+const reports = embed "../test/expected/"
+
+// Returns the report that a file in test/expected holds.
+pub fn report_in(file: Str) -> Text {
+  (_, bytes) = reports.first_where(entry => entry.0 == file) else panic("there's no such report")
+  bytes.utf8() else panic("a report is text")
+}
+
+// A number of cells or workers.
+pub type Few = Int where 1 <= it <= 5
+
+test "the town's report" with scenarios {
+  with_tool(() => {
+    expect run_command("town.json --cells 8 --areas 2")
+      == CommandResult { stdout: report_in("town.txt") }
+  })
+}
 
 test "the seed changes the report, and the number of workers doesn't" with scenarios {
   with_tool(() => {
     for count in [1, 2, 3, 16] {
-      expect run_command("town.json --cells 8 --areas 2 --workers {count}").stdout == town_report
+      expect run_command("town.json --cells 8 --areas 2 --workers {count}").stdout
+        == report_in("town.txt")
     }
 
     other = run_command("town.json --cells 8 --areas 2 --seed 2").stdout
-    expect other.contains("seed 2") and other.lines()[1..] != town_report.lines()[1..]
+    expect other.contains("seed 2") and other.lines()[1..] != report_in("town.txt").lines()[1..]
   })
 }
 
@@ -41,7 +63,7 @@ test "the JSON has the report's figures, and every area" with scenarios {
   with_tool(() => {
     found =
       json.decode<findings.Findings>(run_command("town.json --cells 8 --areas 1 --json").stdout)
-    expect report.as_text(found, 2) == town_report
+    expect report.as_text(found, 2) == report_in("town.txt")
     for pair in found.pairs {
       expect pair.areas.sum(square => square.joint_seconds) == pair.joint_seconds
     }
@@ -51,13 +73,10 @@ test "the JSON has the report's figures, and every area" with scenarios {
 // Reading the JSON back into the type that wrote it wouldn't notice a field's name changing.
 test "the JSON keeps its field names" with scenarios {
   with_tool(() => {
-    expect run_command("town.json --cells 1 --json") == CommandResult { stdout: town_findings }
+    expect run_command("town.json --cells 1 --json")
+      == CommandResult { stdout: report_in("town.report.json") }
   })
 }
-
-const town_findings: Str = embed "../test/expected/town.report.json"
-
-type Few = Int where 1 <= it <= 5
 
 test "the findings for any small study are the model's" (seed: Int, cells: Few, count: Few)
     with scenarios {
@@ -115,7 +134,7 @@ test "more fiber, or sites with no radio, change no count" (seed: Int, outposts:
 
 test "a study can come from standard input" with scenarios {
   with_tool(() => {
-    expect run_command("- --cells 8 --areas 2", input: samples.town).stdout == town_report
+    expect run_command("- --cells 8 --areas 2", input: samples.town).stdout == report_in("town.txt")
   })
 }
 
@@ -130,13 +149,6 @@ test "a mistake in the study exits with 1, and a missing one with 2" with scenar
     expect run_command("x")
       == CommandResult { exit_code: 2, stderr: "storm-trials: \"x\": no such file or folder\n" }
   })
-}
-
-const harbor: Str = embed "../examples/harbor.json"
-
-fn run_study(source: Str) -> CommandResult {
-  write_file("study.json", source)
-  run_command("study.json --cells 12 --seed 1")
 }
 
 fn refusal(pair: Str, primary: (Str, Str), backup: (Str, Str)) -> CommandResult {
@@ -187,11 +199,9 @@ test "routes that end where they began are refused" with scenarios {
 
 test "a customer can be served from two hubs that are joined by fiber" with scenarios {
   with_tool(() => {
-    expect run_study(clinic) == CommandResult { stdout: clinic_report }
+    expect run_study(clinic) == CommandResult { stdout: report_in("clinic.txt") }
   })
 }
-
-const clinic_report: Str = embed "../test/expected/clinic.txt"
 
 // The clinic's routes go on by fiber to a data center that's 400 km away.
 fn long_haul() -> Text {
@@ -313,47 +323,39 @@ test "a rate of 0 is refused" with scenarios {
 }
 
 const surgery: Str = embed "../test/studies/surgery.json"
-const surgery_dry: Str = embed "../test/expected/surgery-no-wet-cells.report.json"
-
-const promises_report: Str = embed "../test/expected/promises.txt"
 
 test "a promise is kept, broken or unsure, and the exit code is 0" with scenarios {
   with_tool(() => {
     expect run_command("- --cells 150 --seed 1", input: promises)
-      == CommandResult { stdout: promises_report }
+      == CommandResult { stdout: report_in("promises.txt") }
   })
 }
 
 const depot: Str = embed "../test/studies/depot.json"
-const depot_report: Str = embed "../test/expected/depot.txt"
 
 test "a pair that never failed may yet do so, unless a route is all fiber" with scenarios {
   with_tool(() => {
     expect run_command("- --cells 150 --seed 2 --workers 3", input: depot)
-      == CommandResult { stdout: depot_report }
+      == CommandResult { stdout: report_in("depot.txt") }
   })
 }
-
-const surgery_75: Str = embed "../test/expected/surgery-29-wet-cells.txt"
-const surgery_76: Str = embed "../test/expected/surgery-30-wet-cells.txt"
 
 test "the 30th wet cell brings the yearly figures" with scenarios {
   with_tool(() => {
     expect run_command("- --cells 75 --seed 3", input: surgery)
-      == CommandResult { stdout: surgery_75 }
+      == CommandResult { stdout: report_in("surgery-29-wet-cells.txt") }
     expect run_command("- --cells 76 --seed 3", input: surgery)
-      == CommandResult { stdout: surgery_76 }
+      == CommandResult { stdout: report_in("surgery-30-wet-cells.txt") }
   })
 }
 
 const shed: Str = embed "../test/studies/shed.json"
-const shed_report: Str = embed "../test/expected/shed.txt"
 
 test "nothing is down for more than the whole year" with scenarios {
   set_time_limit(120s)
   with_tool(() => {
     expect run_command("- --cells 6000 --seed 1", input: shed)
-      == CommandResult { stdout: shed_report }
+      == CommandResult { stdout: report_in("shed.txt") }
   })
 }
 
@@ -361,7 +363,7 @@ test "with too few wet cells, the JSON's yearly figures are null" with scenarios
   input = with_rate(surgery, 160.0)
   with_tool(() => {
     expect run_command("- --cells 3 --seed 1 --json", input: input)
-      == CommandResult { stdout: surgery_dry }
+      == CommandResult { stdout: report_in("surgery-no-wet-cells.report.json") }
   })
 }
 
@@ -376,11 +378,6 @@ test "the JSON's yearly figures have their names, and no promise has a null verd
     expect List.filled_by(4, at => found.at("pairs").item(at).at("yearly").at("verdict").json())
       == [`"broken"`, `"kept"`, `"unsure"`, "null"]
   })
-}
-
-fn findings_for(source: Str, seed: Int, options: Str) -> findings.Findings {
-  outcome = run_command("- --json --seed={seed} {options}", input: source)
-  json.decode<findings.Findings>(outcome.stdout)
 }
 
 test "the yearly figures for any small study are the model's" (seed: Int, count: Few)
@@ -446,8 +443,6 @@ test "a reader that goes away ends the tool with 141" with scenarios {
 }
 
 const circle: Str = embed "../examples/circle.json"
-const circle_report: Str = embed "../test/expected/circle.txt"
-const circle_depot_report: Str = embed "../test/expected/circle-with-new-customer.txt"
 
 test "on a study's own circle, a new radio customer changes nobody else's figures" with scenarios {
   var grown = adding(circle, "sites", [`{"name": "Depot", "x_km": 3.4, "y_km": -1.9}`])
@@ -463,13 +458,11 @@ test "on a study's own circle, a new radio customer changes nobody else's figure
 
   with_tool(() => {
     expect run_command("- --cells 200 --seed 1", input: circle)
-      == CommandResult { stdout: circle_report }
+      == CommandResult { stdout: report_in("circle.txt") }
     expect run_command("- --cells 200 --seed 1 --workers 3", input: grown)
-      == CommandResult { stdout: circle_depot_report }
+      == CommandResult { stdout: report_in("circle-with-new-customer.txt") }
   })
 }
-
-const circle_findings: Str = embed "../test/expected/circle-moved-with-no-rate.report.json"
 
 test "a circle leaves the JSON's form, and the grid, as they were" with scenarios {
   input = without_rate(circle)
@@ -480,7 +473,7 @@ test "a circle leaves the JSON's form, and the grid, as they were" with scenario
     .replace(`, "promise_percent": 99.999`, "")
   with_tool(() => {
     expect run_command("- --cells 40 --seed 2 --json", input: input)
-      == CommandResult { stdout: circle_findings }
+      == CommandResult { stdout: report_in("circle-moved-with-no-rate.report.json") }
   })
 }
 
@@ -564,17 +557,14 @@ fn with_stricter_school() -> Text {
   promises.replace(backup, backup + "3")
 }
 
-const stalling_report: Str = embed "../test/expected/promises-with-stalling-cells.txt"
-const circle_speeds_report: Str = embed "../test/expected/promises-at-wide-speeds-on-a-circle.txt"
-
 test "speed weighs in the minutes a year, but not in the storms a year" with scenarios {
   stalling = with_speeds(with_stricter_school(), 0.1, 60.0)
   on_circle = with_circle(with_speeds(with_stricter_school(), 1.0, 400.0), 0.5, -0.25, 4.0)
   with_tool(() => {
     expect run_command("- --cells 300 --seed 54", input: stalling)
-      == CommandResult { stdout: stalling_report }
+      == CommandResult { stdout: report_in("promises-with-stalling-cells.txt") }
     expect run_command("- --cells 400 --seed 2 --workers 3", input: on_circle)
-      == CommandResult { stdout: circle_speeds_report }
+      == CommandResult { stdout: report_in("promises-at-wide-speeds-on-a-circle.txt") }
   })
 }
 
@@ -598,7 +588,6 @@ test "with only one speed, it cancels out of every figure, to the last digit" wi
 }
 
 const masts: Str = embed "../test/studies/masts.json"
-const masts_report: Str = embed "../test/expected/masts.txt"
 
 test "routes along the same masts get the same blame from either end" with scenarios {
   backward = masts
@@ -609,12 +598,11 @@ test "routes along the same masts get the same blame from either end" with scena
   input = each(copy masts, backward)
   with_tool(() => {
     expect run_command("- --cells 10 --seed 3 --areas 4", input: input)
-      == CommandResult { stdout: masts_report }
+      == CommandResult { stdout: report_in("masts.txt") }
   })
 }
 
 const bend: Str = embed "../test/studies/bend.json"
-const bend_findings: Str = embed "../test/expected/bend.report.json"
 
 test "a link that's written the other way around gets the same blame" with scenarios {
   backward = bend
@@ -623,7 +611,7 @@ test "a link that's written the other way around gets the same blame" with scena
   input = each(copy bend, backward)
   with_tool(() => {
     expect run_command("- --cells 10 --seed 3 --json", input: input)
-      == CommandResult { stdout: bend_findings }
+      == CommandResult { stdout: report_in("bend.report.json") }
   })
 }
 

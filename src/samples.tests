@@ -43,5 +43,8 @@ pub const town: Str = embed "../test/studies/town.json"
 // A customer who's served by radio from two hubs, which are joined by fiber.
 pub const clinic: Str = embed "../test/studies/clinic.json"
 
+// The study that README.md begins with.
+pub const harbor: Str = embed "../examples/harbor.json"
+
 // A study with a rate, whose promises get each of the verdicts.
 pub const promises: Str = embed "../examples/promises.json"
