@@ -48,3 +48,9 @@ pub const harbor: Str = embed "../examples/harbor.json"
 
 // A study with a rate, whose promises get each of the verdicts.
 pub const promises: Str = embed "../examples/promises.json"
+
+// Two of those customers, on a circle that the study gives.
+pub const own_circle: Str = embed "../examples/circle.json"
+
+// A study that gives a circle, and has only fiber.
+pub const ducts: Str = embed "../test/studies/ducts.json"
