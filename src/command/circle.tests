@@ -1,9 +1,9 @@
 // The circle that the cells cross, whether it's worked out from the radio sites or given.
 import random
 import server/scenarios { CommandResult, run_command }
+import ../findings { Findings }
 import ../made_up { any_circle, any_study, with_or_without_circle, with_promises }
 import ../main { Few, findings_for, report_in, run_study, with_tool }
-import ../findings { Findings }
 import ../mesh { Point }
 import ../samples { clinic, ducts, own_circle }
 import ../storm { City }
