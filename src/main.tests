@@ -1,11 +1,8 @@
 // These tests run the real main on a simulated machine. They cover the command line, and those in
 // command/ use the same helpers to try the rules, one subject to a file.
 import json
-import random
 import server/scenarios { CommandResult, run_command, start_command, write_file }
-import ./made_up { any_circle, any_study, with_or_without_circle, with_promises }
-import ./model
-import ./samples { clinic, ducts, own_circle, promises }
+import ./samples
 
 pub fn with_tool(scene: fn()) {
   scenarios.run(main, autostart: false, () => {
@@ -34,13 +31,6 @@ pub fn report_in(file: Str) -> Text {
 
 // A number of cells or workers.
 pub type Few = Int where 1 <= it <= 5
-
-test "the town's report" with scenarios {
-  with_tool(() => {
-    expect run_command("town.json --cells 8 --areas 2")
-      == CommandResult { stdout: report_in("town.txt") }
-  })
-}
 
 test "the seed changes the report, and the number of workers doesn't" with scenarios {
   with_tool(() => {
@@ -73,25 +63,9 @@ test "the JSON keeps its field names" with scenarios {
   })
 }
 
-test "the findings for any small study are the model's" (seed: Int, cells: Few, count: Few)
-    with scenarios {
-  var rng = random.new(seed)
-  (source, city) = with_or_without_circle(any_study(edit rng), edit rng)
-  with_tool(() => {
-    expect findings_for(source, seed, "--cells {cells} --workers {count}")
-      == model.findings_of(study.parse(source), city, seed, cells)
-  })
-}
-
 test "a study can come from standard input" with scenarios {
   with_tool(() => {
     expect run_command("- --cells 8 --areas 2", input: samples.town).stdout == report_in("town.txt")
-  })
-}
-
-test "a customer can be served from two hubs that are joined by fiber" with scenarios {
-  with_tool(() => {
-    expect run_study(clinic) == CommandResult { stdout: report_in("clinic.txt") }
   })
 }
 
@@ -110,45 +84,5 @@ test "a reader that goes away ends the tool with 141" with scenarios {
     process = start_command("town.json --cells 1")
     process.close_output()
     expect process.wait_for_exit(1m) == 141
-  })
-}
-
-const masts: Str = embed "../test/studies/masts.json"
-
-test "routes along the same masts get the same blame from either end" with scenarios {
-  backward = masts
-    .replace(`["ab80", "bc80", "cd80"]`, `["cd80", "bc80", "ab80"]`)
-    .replace(`"ab38", "from": "A", "to": "B"`, `"ab38", "from": "B", "to": "A"`)
-    .replace(`"bc38", "from": "B", "to": "C"`, `"bc38", "from": "C", "to": "B"`)
-    .replace(`"cd38", "from": "C", "to": "D"`, `"cd38", "from": "D", "to": "C"`)
-  input = each(copy masts, backward)
-  with_tool(() => {
-    expect run_command("- --cells 10 --seed 3 --areas 4", input: input)
-      == CommandResult { stdout: report_in("masts.txt") }
-  })
-}
-
-const bend: Str = embed "../test/studies/bend.json"
-
-test "a link that's written the other way around gets the same blame" with scenarios {
-  backward = bend
-    .replace(`["bc1", "ab1"]`, `["ab1", "bc1"]`)
-    .replace(`"ab2", "from": "A", "to": "B"`, `"ab2", "from": "B", "to": "A"`)
-  input = each(copy bend, backward)
-  with_tool(() => {
-    expect run_command("- --cells 10 --seed 3 --json", input: input)
-      == CommandResult { stdout: report_in("bend.report.json") }
-  })
-}
-
-test "the way around that links and routes are written changes nothing" (seed: Int, wording: Int)
-    with scenarios {
-  set_time_limit(120s)
-  var rng = random.new(seed), same_rng = random.new(seed)
-  one = with_promises(any_study(edit rng), edit rng)
-  other = with_promises(any_study(edit same_rng, wording), edit same_rng)
-  with_tool(() => {
-    expect findings_for(one, seed, "--cells 80 --workers 1")
-      == findings_for(other, seed, "--cells 80 --workers 1")
   })
 }

@@ -1,0 +1,31 @@
+// The outage seconds of links, routes and pairs, and the areas behind them.
+import random
+import server/scenarios { CommandResult, run_command }
+import ../made_up { any_study, with_or_without_circle }
+import ../main { Few, findings_for, report_in, run_study, with_tool }
+import ../model
+import ../samples { clinic }
+import ../study
+
+test "the town's report" with scenarios {
+  with_tool(() => {
+    expect run_command("town.json --cells 8 --areas 2")
+      == CommandResult { stdout: report_in("town.txt") }
+  })
+}
+
+test "a customer can be served from two hubs that are joined by fiber" with scenarios {
+  with_tool(() => {
+    expect run_study(clinic) == CommandResult { stdout: report_in("clinic.txt") }
+  })
+}
+
+test "the findings for any small study are the model's" (seed: Int, cells: Few, count: Few)
+    with scenarios {
+  var rng = random.new(seed)
+  (source, city) = with_or_without_circle(any_study(edit rng), edit rng)
+  with_tool(() => {
+    expect findings_for(source, seed, "--cells {cells} --workers {count}")
+      == model.findings_of(study.parse(source), city, seed, cells)
+  })
+}
