@@ -79,6 +79,13 @@ test "an option that's out of range exits with 2" with scenarios {
   })
 }
 
+test "the message for too many workers gives the limit" with scenarios {
+  stderr = "storm-trials: --workers must be 1 to 256 (see --help)\n"
+  with_tool(() => {
+    expect run_command("town.json --workers 257") == CommandResult { exit_code: 2, stderr }
+  })
+}
+
 test "a reader that goes away ends the tool with 141" with scenarios {
   with_tool(() => {
     process = start_command("town.json --cells 1")

@@ -43,6 +43,9 @@ pub const town: Str = embed "../test/studies/town.json"
 // A customer who's served by radio from two hubs, which are joined by fiber.
 pub const clinic: Str = embed "../test/studies/clinic.json"
 
+// Much the same customer, under cells that are smooth and fast.
+pub const squalls: Str = embed "../test/studies/squalls.json"
+
 // The study that README.md begins with.
 pub const harbor: Str = embed "../examples/harbor.json"
 

@@ -40,3 +40,9 @@ pub fn with_speeds(source: Str, min: F64, max: F64) -> Text {
   (_, some(after)) = rest.cut('}') else panic("the speeds close")
   "{before}\"speed_km_per_h\": \{\"min\": {min}, \"max\": {max}}{after}"
 }
+
+// The study has to give its roughness, and no headings.
+pub fn with_headings(source: Str, min: F64, max: F64) -> Text {
+  headings = "\"heading_degrees\": \{\"min\": {min}, \"max\": {max}}"
+  source.replace(`"roughness"`, "{headings}, \"roughness\"")
+}

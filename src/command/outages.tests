@@ -4,8 +4,9 @@ import server/scenarios { CommandResult, run_command }
 import ../made_up { any_study, with_or_without_circle }
 import ../main { Few, findings_for, report_in, run_study, with_tool }
 import ../model
-import ../samples { clinic }
+import ../samples { clinic, squalls }
 import ../study
+import ../study_edits { with_headings }
 
 test "the town's report" with scenarios {
   with_tool(() => {
@@ -17,6 +18,22 @@ test "the town's report" with scenarios {
 test "a customer can be served from two hubs that are joined by fiber" with scenarios {
   with_tool(() => {
     expect run_study(clinic) == CommandResult { stdout: report_in("clinic.txt") }
+  })
+}
+
+test "headings can run across north, and a link can be vertically polarized" with scenarios {
+  input = with_headings(squalls, -30.0, 30.0)
+    .replace(`"margin_db": 25`, `"margin_db": 25, "polarization": "vertical"`)
+  with_tool(() => {
+    expect run_command("- --cells 8 --seed 4 --areas 1", input: input)
+      == CommandResult { stdout: report_in("squalls-heading-north.txt") }
+  })
+}
+
+test "cells are rough unless the study says otherwise" with scenarios {
+  with_tool(() => {
+    expect run_command("- --cells 20 --seed 4", input: squalls.replace(`, "roughness": 0`, ""))
+      == CommandResult { stdout: report_in("squalls-rough.txt") }
   })
 }
 

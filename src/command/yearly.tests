@@ -5,9 +5,9 @@ import server/scenarios { CommandResult, run_command }
 import ../made_up { any_study, with_or_without_circle, with_promises }
 import ../main { Few, findings_for, report_in, with_tool }
 import ../mesh { LinkId }
-import ../samples { promises }
+import ../samples { promises, squalls }
 import ../study
-import ../study_edits { with_circle, with_rate, with_speeds }
+import ../study_edits { with_circle, with_field, with_rate, with_speeds }
 import ../yearly { Yearly }
 import ../yearly_model
 
@@ -56,6 +56,24 @@ test "the JSON's yearly figures have their names, and no promise has a null verd
         + "availability_percent verdict"
     expect List.filled_by(4, at => found.at("pairs").item(at).at("yearly").at("verdict").json())
       == [`"broken"`, `"kept"`, `"unsure"`, "null"]
+  })
+}
+
+test "the JSON's yearly figures aren't rounded" with scenarios {
+  input = with_field(with_rate(squalls, 42.0), "area_km", "10")
+    .replace(`["to-west", "hubs"]`, `["to-west", "hubs"], "promise_percent": 99.999`)
+  with_tool(() => {
+    expect run_command("- --cells 100 --seed 5 --json", input: input)
+      == CommandResult { stdout: report_in("squalls-with-a-promise.report.json") }
+  })
+}
+
+test "a study with no pairs still gets its links' minutes" with scenarios {
+  input = with_rate(squalls, 42.0)
+    .replace(`{"name": "Surgery", "primary": ["to-east"], "backup": ["to-west", "hubs"]}`, "")
+  with_tool(() => {
+    expect run_command("- --cells 100 --seed 5", input: input)
+      == CommandResult { stdout: report_in("squalls-with-no-pairs.txt") }
   })
 }
 
