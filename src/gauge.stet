@@ -1,6 +1,7 @@
-// The rain gauge at the center of the city, which ties the trials to a real year.
+// The rain gauge at the center of the circle, which ties the trials to a real year.
 import big { Integer }
-import ./storm { Cell, City }
+import ./circle { Circle }
+import ./storm { Cell }
 
 // The rain rate, in mm/h, that the city exceeds for 0.01% of a year.
 pub type Rate = F64 where 0.0 < it <= 10_000.0, "must be above 0 and at most 10000"
@@ -18,20 +19,20 @@ pub const no_reading = Reading {
   storm_weight: Integer.from_int(0),
 }
 
-pub fn read(rate: Rate?, city: City, cell: Cell) -> Reading {
+pub fn read(rate: Rate?, circle: Circle, cell: Cell) -> Reading {
   claim if rate is some(limit) {
     result.seconds == range_list(0, cell.seconds)
-      .count(second => { cell.rate_at(city.center - cell.center_at(second)) > limit })
+      .count(second => { cell.rate_at(circle.center - cell.center_at(second)) > limit })
   }
 
   mm_per_h = rate else return no_reading
   var seconds: Size = 0
   for second in 0..cell.seconds {
-    if cell.rate_at(city.center - cell.center_at(second)) > mm_per_h { seconds += 1 }
+    if cell.rate_at(circle.center - cell.center_at(second)) > mm_per_h { seconds += 1 }
   }
 
-  // Every trial's cell touches the city, but in real weather a wider one does so more often.
-  storm_weight = in_whole_units(city.radius_km + cell.radius_km)
+  // Every trial's cell touches the circle, but in real weather a wider one does so more often.
+  storm_weight = in_whole_units(circle.radius_km + cell.radius_km)
 
   // A cell at half the speed has twice the seconds, so each counts for half as much. Otherwise a
   // few cells that stall would decide the minutes.

@@ -1,9 +1,9 @@
 // Makes up small studies from a seed, for the tests that try a rule on any study.
 import json
 import random
+import ./circle { Circle }
 import ./mesh { Mesh, Point }
 import ./model
-import ./storm { City }
 import ./study
 import ./study_edits { with_circle, with_rate }
 
@@ -64,17 +64,17 @@ pub fn any_study(edit rng: random.Rng, wording: Int = 0) -> Text {
 }
 
 // Returns a circle that holds every radio link of the mesh, but is off center.
-pub fn any_circle(network: Mesh, edit rng: random.Rng) -> City {
-  snug = model.city_of(network)
+pub fn any_circle(network: Mesh, edit rng: random.Rng) -> Circle {
+  snug = model.circle_of(network)
   shift = Point { x: rng.float() - 0.5, y: rng.float() - 0.5 }
-  City { center: snug.center + shift, radius_km: snug.radius_km + shift.length() + rng.float() }
+  Circle { center: snug.center + shift, radius_km: snug.radius_km + shift.length() + rng.float() }
 }
 
 // Tries a made-up study both as it is and with a circle of its own, which is returned too.
-pub fn with_or_without_circle(source: Str, edit rng: random.Rng) -> (Text, City?) {
+pub fn with_or_without_circle(source: Str, edit rng: random.Rng) -> (Text, Circle?) {
   if each(true, false) { return (source, none) }
-  city = any_circle(study.parse(source).mesh, edit rng)
-  (with_circle(source, city.center.x, city.center.y, city.radius_km), city)
+  circle = any_circle(study.parse(source).mesh, edit rng)
+  (with_circle(source, circle.center.x, circle.center.y, circle.radius_km), circle)
 }
 
 // Gives a made-up study a rate, and all but one of its pairs a promise. The model's floats can't

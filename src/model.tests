@@ -1,10 +1,11 @@
 // Works out a whole run's findings from SPEC.md and NOTES.md, one second at a time. Of the real
 // code, it only uses `draw_cell`, and the place of a faded link's hot spot.
+import ./circle { Circle }
 import ./fade
 import ./findings { AreaFinding, CauseFinding, Findings, LinkFinding, PairFinding }
 import ./mesh { Link, Mesh, Pair, Point }
 import ./plain
-import ./storm { Cell, City }
+import ./storm { Cell }
 import ./study { Study }
 
 // One second of one trial, with the hot spot of each link that's past its margin.
@@ -14,11 +15,11 @@ data Spot { at: Point, rain: F64 }
 // One second of a joint outage.
 data Joint { trial: Int, column: Int, row: Int, primary: Int, backup: Int }
 
-// `circle` is the one that the study's file gives, if any.
-pub fn findings_of(plan: Study, circle: City?, seed: Int, cells: Int) -> Findings {
+// `given` is the circle that the study's file gives, if any.
+pub fn findings_of(plan: Study, given: Circle?, seed: Int, cells: Int) -> Findings {
   var seconds = List<Second>()
   for trial in 0..cells {
-    cell = plan.storms.draw_cell(circle else city_of(plan.mesh), seed, trial)
+    cell = plan.storms.draw_cell(given else circle_of(plan.mesh), seed, trial)
     for second in 0..cell.seconds {
       spots = plan.mesh.links.map(link => hot_spot(link, cell, second))
       seconds.push(Second { trial, spots })
@@ -43,7 +44,7 @@ pub fn findings_of(plan: Study, circle: City?, seed: Int, cells: Int) -> Finding
 }
 
 // The circle around the sites that are at an end of a radio link, or around all if none is.
-pub fn city_of(network: Mesh) -> City {
+pub fn circle_of(network: Mesh) -> Circle {
   var places = network.sites.map(site => site.at)
   radios = network.links.filter(link => link.medium is not :fiber)
   if not radios.is_empty() {
@@ -54,7 +55,7 @@ pub fn city_of(network: Mesh) -> City {
   last = places.size - 1
   center = Point { x: xs[0].x, y: ys[0].y }.mix(Point { x: xs[last].x, y: ys[last].y }, 0.5)
   farthest = places.sorted_by(at => (center - at).length())[last]
-  City { center, radius_km: (center - farthest).length() }
+  Circle { center, radius_km: (center - farthest).length() }
 }
 
 fn hot_spot(link: Link, cell: Cell, second: Int) -> Spot? {

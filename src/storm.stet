@@ -3,7 +3,8 @@
 import json { Json }
 import random
 import extra/perlin
-import ./mesh { Mesh, Point }
+import ./circle { Circle }
+import ./mesh { Point }
 
 // Each cell draws its value evenly from between the two ends.
 pub data Spread { min: F64, max: F64 } where min <= max, "has a min that's above its max"
@@ -29,63 +30,22 @@ pub data Storms {
 
 pub Storms is Json
 
-// The circle that the cells cross.
-pub data City { center: Point, radius_km: F64 }
-
-// Rain can only fade a radio link, so a cell that's aimed at any other site is wasted.
-pub fn City.of(network: Mesh) -> City {
-  require not network.sites.is_empty()
-  claim every link in network.links {
-    if link.medium is :radio(_) { result.holds(link.from) and result.holds(link.to) }
-  }
-
-  radios = network.links.filter(link => link.medium is :radio(_))
-  if radios.is_empty() { return City.around(network.sites.map(site => site.at)) }
-  City.around(radios.map(link => link.from) + radios.map(link => link.to))
-}
-
-// If there's a radio link, no fiber link, site or pair can move the circle.
-pub proof fn only_radios_aim(one: Mesh, other: Mesh) {
-  require not one.sites.is_empty() and not other.sites.is_empty()
-  require one.links.any(link => link.medium is :radio(_))
-  require identical(
-    one.links.filter(link => link.medium is :radio(_)),
-    other.links.filter(link => link.medium is :radio(_)),
-  )
-  claim identical(City.of(one), City.of(other))
-}
-
-fn City.around(places: [Point]) -> City {
-  require not places.is_empty()
-  claim every place in places { result.holds(place) }
-
-  var low = places[0], high = places[0]
-  for place in places { (low, high) = (low.min(place), high.max(place)) }
-
-  center = low.mix(high, 0.5)
-  var radius_km = 0.0
-  for place in places { radius_km = max(radius_km, mesh.distance(center, place)) }
-  City { center, radius_km }
-}
-
-spec fn City.holds(self, place: Point) -> Bool { not (mesh.distance(@center, place) > @radius_km) }
-
 // A round patch of rain that keeps its shape as it moves in a straight line.
 pub data Cell {
   start: Point,
   km_per_second: Point,
   km_per_h: F64,  // As it was drawn. The length of `km_per_second` is rounded by its heading.
-  seconds: Size,  // How long it takes to cross the city.
+  seconds: Size,  // How long it takes to cross the circle.
   radius_km: F64,
   core_mm_per_h: F64,
   roughness: F64,
   texture: perlin.Noise,
 } where texture.grid_spacing > 0.0
 
-// Returns the cell for one trial. It starts as its edge touches the city and ends as its edge
+// Returns the cell for one trial. It starts as its edge touches the circle and ends as its edge
 // leaves. Each trial has its own stream of random numbers, so it doesn't matter who draws it, or
 // when.
-pub fn Storms.draw_cell(self, city: City, seed: Int, trial: Int) -> Cell {
+pub fn Storms.draw_cell(self, circle: Circle, seed: Int, trial: Int) -> Cell {
   // The cell comes from the stream that the whole seed and the whole trial number choose.
   claim is_drawn_from(self, random.stream(seed, trial), result)
 
@@ -97,14 +57,14 @@ pub fn Storms.draw_cell(self, city: City, seed: Int, trial: Int) -> Cell {
   heading = @heading_degrees.draw(edit rng).to_radians()
   forward = Point { x: heading.sin(), y: heading.cos() }
 
-  reach = city.radius_km + radius_km
+  reach = circle.radius_km + radius_km
   aside = reach * Spread { min: -1.0, max: 1.0 }.draw(edit rng)
   half_track = (reach * reach - aside * aside).sqrt()
   whole_seconds = (2.0 * half_track / speed).floor().to_int(0, 1 << 32)
     else panic("the bounds on sites and storms keep a crossing under 2^32 seconds")
 
   Cell {
-    start: city.center + forward.perpendicular().scale(aside) - forward.scale(half_track),
+    start: circle.center + forward.perpendicular().scale(aside) - forward.scale(half_track),
     km_per_second: forward.scale(speed),
     km_per_h,
     seconds: whole_seconds + 1,  // The first is second 0.

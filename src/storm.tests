@@ -1,4 +1,4 @@
-const town = City { center: Point { x: 10.0, y: -5.0 }, radius_km: 4.0 }
+const town = Circle { center: Point { x: 10.0, y: -5.0 }, radius_km: 4.0 }
 
 const showers = Storms {
   radius_km: Spread { min: 1.0, max: 3.0 },
@@ -8,21 +8,8 @@ const showers = Storms {
 
 fn exactly(value: F64) -> Spread { Spread { min: value, max: value } }
 
-fn Cell.gap_to(self, city: City, second: Int) -> F64 {
-  mesh.distance(@center_at(second), city.center) - city.radius_km - @radius_km
-}
-
-test "a circle holds every place that it's around" {
-  places = [(0.0, 0.0), (6.0, 8.0), (5.0, 1.0)].map(((x, y)) => Point { x, y })
-  expect City.around(places) == City { center: Point { x: 3.0, y: 4.0 }, radius_km: 5.0 }
-  expect City.around(places[..1]).radius_km == 0.0
-}
-
-test "no place lies outside its circle, in whatever order they come" (spots: List<(i16, i16)>) {
-  places = (spots + [(7, -7)]).map(((x, y)) => Point { x: F64(x), y: F64(y) })
-  city = City.around(places)
-  expect places.all(place => mesh.distance(place, city.center) <= city.radius_km)
-  expect city == City.around(places.reversed())
+fn Cell.gap_to(self, circle: Circle, second: Int) -> F64 {
+  mesh.distance(@center_at(second), circle.center) - circle.radius_km - @radius_km
 }
 
 test "a cell keeps to the storm parameters" (seed: Int, trial: Size) {
@@ -31,7 +18,7 @@ test "a cell keeps to the storm parameters" (seed: Int, trial: Size) {
   expect 17.999 < cell.km_per_second.length() * 3600.0 < 72.001
 }
 
-test "a trial has just the seconds in which its cell touches the city" (seed: Int, trial: Size) {
+test "a trial has just the seconds in which its cell touches the circle" (seed: Int, trial: Size) {
   cell = showers.draw_cell(town, seed, trial)
   expect cell.gap_to(town, 0).abs() < 1e-9 and cell.gap_to(town, -1) > 0.0
   expect cell.gap_to(town, cell.seconds - 1) < 1e-9 and cell.gap_to(town, cell.seconds) > 0.0
@@ -43,7 +30,7 @@ test "a heading is a compass bearing" {
   expect mesh.distance(storms.draw_cell(town, 1, 0).km_per_second, Point { x, y }) < 1e-12
 }
 
-test "tracks are spread evenly across the city" {
+test "tracks are spread evenly across the circle" {
   storms = Storms { ..showers, heading_degrees: exactly(0.0), radius_km: exactly(1.0) }
   var lanes = [0; 10]
   for trial in 0..2000 {
@@ -92,15 +79,15 @@ test "each parameter is drawn evenly, whatever the others are" {
   expect kinds.size == 16 and kinds.all((_, count) => 150 < count < 250)
 }
 
-test "the slowest cell can cross the largest city" (trial: Size) {
+test "the slowest cell can cross the largest circle" (trial: Size) {
   storms = Storms { ..showers, radius_km: exactly(1000.0), speed_km_per_h: exactly(0.1) }
-  city = City { ..town, radius_km: 28_285.0 }
-  cell = storms.draw_cell(city, 1, trial)
+  circle = Circle { ..town, radius_km: 28_285.0 }
+  cell = storms.draw_cell(circle, 1, trial)
   expect cell.seconds > 0
 
   // It moves 28 mm in a second, so this still tells its last second from the next.
-  expect cell.gap_to(city, 0).abs() < 1e-9
-  expect cell.gap_to(city, cell.seconds - 1) < 1e-9 and cell.gap_to(city, cell.seconds) > -1e-9
+  expect cell.gap_to(circle, 0).abs() < 1e-9
+  expect cell.gap_to(circle, cell.seconds - 1) < 1e-9 and cell.gap_to(circle, cell.seconds) > -1e-9
 }
 
 test "a smooth cell is a dome, and roughness moves its rain up and down" {

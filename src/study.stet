@@ -2,11 +2,12 @@
 import json { Json }
 import ./area { Grid, SideKm }
 import ./attenuation { Gigahertz, Polarization }
+import ./circle { Circle }
 import ./gauge { Rate }
 import ./mesh { Link, LinkId, Margin, Medium, Mesh, Pair, Point, Promise, Radio, Site }
-import ./storm { City, Storms }
+import ./storm { Storms }
 
-pub data Study { mesh: Mesh, city: City, storms: Storms, grid: Grid, rate: Rate? }
+pub data Study { mesh: Mesh, circle: Circle, storms: Storms, grid: Grid, rate: Rate? }
 
 // What's wrong with the file, in words for its author.
 pub data Invalid { message: Text }
@@ -48,16 +49,16 @@ pub fn parse(source: [u8]) -> Study {
   // The circle is the file's own, untouched, or else the one that's worked out from the sites.
   claim if succeeds {
     last json.decode_strict<StudyFile> returned given and match given.circle {
-      none => identical(result.city, City.of(result.mesh))
-      some(circle) => identical(result.city.center, Point { x: circle.x_km, y: circle.y_km })
-        and identical(result.city.radius_km, circle.radius_km)
+      none => identical(result.circle, Circle.of(result.mesh))
+      some(entry) => identical(result.circle.center, Point { x: entry.x_km, y: entry.y_km })
+        and identical(result.circle.radius_km, entry.radius_km)
     }
   }
 
-  // No radio link is left out of the storms' way. City.of claims that of the circle that it works
+  // No radio link is left out of the storms' way. Circle.of claims that of the circle that it works
   // out.
   claim if succeeds {
-    identical(result.city, City.of(result.mesh)) or holds_radios(result.city, result.mesh)
+    identical(result.circle, Circle.of(result.mesh)) or holds_radios(result.circle, result.mesh)
   }
 
   // The storms, the areas and the rate are the file's own.
@@ -75,7 +76,11 @@ pub fn parse(source: [u8]) -> Study {
   network = build_mesh(file)
   Study {
     mesh: network,
-    city: if file.circle is some(circle) { build_city(circle, network) } else { City.of(network) },
+    circle: if file.circle is some(entry) {
+      build_circle(entry, network)
+    } else {
+      Circle.of(network)
+    },
     storms: file.storms,
     grid: Grid { side_km: file.area_km },
     rate: file.r001_mm_per_h,
@@ -84,15 +89,15 @@ pub fn parse(source: [u8]) -> Study {
 
 // A radio link outside the circle would miss storms, and look safer than it is. A wider circle
 // would have other cells than the ones that were asked for, so the study is refused.
-fn build_city(circle: CircleEntry, network: Mesh) -> City {
+fn build_circle(entry: CircleEntry, network: Mesh) -> Circle {
   // No other circle is refused.
   claim succeeds == holds_radios(
-    City { center: Point { x: circle.x_km, y: circle.y_km }, radius_km: circle.radius_km },
+    Circle { center: Point { x: entry.x_km, y: entry.y_km }, radius_km: entry.radius_km },
     network,
   )
 
-  center = Point { x: circle.x_km, y: circle.y_km }
-  radius_mm = mesh.whole_mm(circle.radius_km)
+  center = Point { x: entry.x_km, y: entry.y_km }
+  radius_mm = mesh.whole_mm(entry.radius_km)
   for link in network.links {
     if link.medium is :fiber { continue }
     from_mm = mesh.whole_mm(mesh.distance(center, link.from))
@@ -105,20 +110,20 @@ fn build_city(circle: CircleEntry, network: Mesh) -> City {
     }
   }
 
-  City { center, radius_km: circle.radius_km }
+  Circle { center, radius_km: entry.radius_km }
 }
 
-spec fn holds_radios(city: City, network: Mesh) -> Bool {
+spec fn holds_radios(circle: Circle, network: Mesh) -> Bool {
   every link in network.links {
     if link.medium is :radio(_) {
-      not is_outside(city, link.from) and not is_outside(city, link.to)
+      not is_outside(circle, link.from) and not is_outside(circle, link.to)
     }
   }
 }
 
 // An edge is settled to the nearest millimeter.
-spec fn is_outside(city: City, place: Point) -> Bool {
-  (mesh.distance(city.center, place) * 1e6).round() > (city.radius_km * 1e6).round()
+spec fn is_outside(circle: Circle, place: Point) -> Bool {
+  (mesh.distance(circle.center, place) * 1e6).round() > (circle.radius_km * 1e6).round()
 }
 
 fn build_mesh(file: StudyFile) -> Mesh {

@@ -225,7 +225,7 @@ test "what's left out has the default that README.md gives" {
 
 fn first_cell(source: Str) -> storm.Cell {
   plan = parse(source)
-  plan.storms.draw_cell(plan.city, 1, 0)
+  plan.storms.draw_cell(plan.circle, 1, 0)
 }
 
 test "a seed's cells depend on the radio sites, but not on the radios, routes or areas" {
@@ -276,8 +276,8 @@ test "even a promise of 0 needs the rate" {
 const all_fiber: Text = study_of([])
 
 test "a study has the circle that its file gives, with a radio link or without" {
-  expect parse(with_circle(each(copy sample, all_fiber), 2.5, -0.25, 7.125)).city
-    == City { center: Point { x: 2.5, y: -0.25 }, radius_km: 7.125 }
+  expect parse(with_circle(each(copy sample, all_fiber), 2.5, -0.25, 7.125)).circle
+    == Circle { center: Point { x: 2.5, y: -0.25 }, radius_km: 7.125 }
 }
 
 test "a circle's numbers may be at their bounds, but not past them" {
@@ -354,7 +354,7 @@ test "two radio links between the same sites have the same hot spot, either way 
 
   if problem_in(source) == `link "pq": its two ends are in the same place` { return }
   plan = parse(source)
-  cell = plan.storms.draw_cell(City { center: plan.mesh.links[3].from, radius_km: 0.0 }, seed, 0)
+  cell = plan.storms.draw_cell(Circle { center: plan.mesh.links[3].from, radius_km: 0.0 }, seed, 0)
   for second in 0..cell.seconds {
     faded = fade.faded_links(plan.mesh.links[3..], cell, second)
     expect faded.get(0) == faded.get(1)

@@ -1,4 +1,4 @@
-// Drives one cell across the city, second by second.
+// Drives one cell across the circle, second by second.
 import ./count
 import ./fade { Faded }
 import ./mesh { Link, LinkId }

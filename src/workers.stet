@@ -102,19 +102,19 @@ fn work(plan: Study, seed: Int) {
 fn run_trial(plan: Study, seed: Int, number: Int) {
   // It records the tally of this trial's own cell, once, and takes no other trial's number.
   claim before Ledger.record(counted) {
-    own = plan.storms.draw_cell(plan.city, seed, number)
+    own = plan.storms.draw_cell(plan.circle, seed, number)
     spells = trial.drive(plan.mesh.links, own)
     identical(
       counted,
-      Tally.of_trial(plan.mesh, plan.grid, own, spells, gauge.read(plan.rate, plan.city, own)),
+      Tally.of_trial(plan.mesh, plan.grid, own, spells, gauge.read(plan.rate, plan.circle, own)),
     )
   }
 
   claim Ledger.record.calls.size == 1
   claim never uses Ledger.deal
 
-  cell = plan.storms.draw_cell(plan.city, seed, number)
-  reading = gauge.read(plan.rate, plan.city, cell)
+  cell = plan.storms.draw_cell(plan.circle, seed, number)
+  reading = gauge.read(plan.rate, plan.circle, cell)
   spells = trial.drive(plan.mesh.links, cell)
   Ledger.record(Tally.of_trial(plan.mesh, plan.grid, cell, spells, reading))
 }

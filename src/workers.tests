@@ -29,7 +29,7 @@ fn count_plainly(plan: Study, seed: Int, cells: Int) -> Counts {
   }
 
   for number in 0..cells {
-    cell = plan.storms.draw_cell(plan.city, seed, number)
+    cell = plan.storms.draw_cell(plan.circle, seed, number)
     var hit = Set<Int>()
     for second in 0..cell.seconds {
       counts.seconds += 1
@@ -125,8 +125,8 @@ test "a cell counts for as much in the minutes a year at any speed" (seed: Int) 
   fast_plan = study.parse(with_rate(with_speeds(town, speed * times, speed * times), 5.0))
   (slow, fast) = (run_trials(slow_plan, seed, 1, 1), run_trials(fast_plan, seed, 1, 1))
 
-  cell = slow_plan.storms.draw_cell(slow_plan.city, seed, 0)
-  wet = List.filled_by(cell.seconds, at => plain.rain_on(slow_plan.city.center, cell, at) > 5.0)
+  cell = slow_plan.storms.draw_cell(slow_plan.circle, seed, 0)
+  wet = List.filled_by(cell.seconds, at => plain.rain_on(slow_plan.circle.center, cell, at) > 5.0)
   faded = List.filled_by(cell.seconds, second => {
     slow_plan.mesh.links.map(link => plain.is_faded(link, cell, second))
   })
@@ -147,8 +147,8 @@ test "a cell counts for as much in the minutes a year at any speed" (seed: Int) 
     sums.push((one.joint, other.joint, count_outages(faded, pair.primary, pair.backup)))
   }
 
-  fast_cell = fast_plan.storms.draw_cell(fast_plan.city, seed, 0)
-  one_second = gauge.read(fast_plan.rate, fast_plan.city, fast_cell).weight
+  fast_cell = fast_plan.storms.draw_cell(fast_plan.circle, seed, 0)
+  one_second = gauge.read(fast_plan.rate, fast_plan.circle, fast_cell).weight
   for (one, other, roundings) in sums {
     expect one.sub(other).abs().compare(one_second.mul_int(roundings)) <= 0
   }

@@ -1,9 +1,9 @@
 // Works out the yearly figures from NOTES.md, in plain floats, with every trial kept in a list. Of
 // the real code, it only uses `draw_cell`.
+import ./circle { Circle }
 import ./mesh { LinkId, Pair }
 import ./model
 import ./plain
-import ./storm { City }
 import ./study { Study }
 import ./yearly { Yearly }
 
@@ -12,18 +12,18 @@ data Trial { w: F64, u: F64, g: Int, faded: List<List<Bool>> }
 
 pub type Run { plan: Study, trials: List<Trial> }
 
-// `circle` is the one that the study's file gives, if any.
-pub fn run(plan: Study, circle: City?, seed: Int, cells: Int) -> Run {
+// `given` is the circle that the study's file gives, if any.
+pub fn run(plan: Study, given: Circle?, seed: Int, cells: Int) -> Run {
   rate = plan.rate else panic("the study has a rate")
-  city = circle else model.city_of(plan.mesh)
+  circle = given else model.circle_of(plan.mesh)
   trials = List.filled_by(cells, number => {
-    cell = plan.storms.draw_cell(city, seed, number)
-    rain = List.filled_by(cell.seconds, second => plain.rain_on(city.center, cell, second))
+    cell = plan.storms.draw_cell(circle, seed, number)
+    rain = List.filled_by(cell.seconds, second => plain.rain_on(circle.center, cell, second))
     faded = List.filled_by(cell.seconds, second => {
       plan.mesh.links.map(link => plain.is_faded(link, cell, second))
     })
 
-    u = city.radius_km + cell.radius_km
+    u = circle.radius_km + cell.radius_km
     Trial {
       w: u * cell.km_per_second.length() * 3600.0,
       u,

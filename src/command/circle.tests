@@ -1,12 +1,12 @@
 // The circle that the cells cross, whether it's worked out from the radio sites or given.
 import random
 import server/scenarios { CommandResult, run_command }
+import ../circle { Circle }
 import ../findings { Findings }
 import ../made_up { any_circle, any_study, with_or_without_circle, with_promises }
 import ../main { Few, findings_for, report_in, run_study, with_tool }
 import ../mesh { Point }
 import ../samples { clinic, ducts, own_circle }
-import ../storm { City }
 import ../study
 import ../study_edits { adding, with_circle, without_rate }
 
@@ -208,9 +208,9 @@ test "a study with no radio link has its own circle too" with scenarios {
 
 // Connects a new customer by radio, on the circle's edge. Its site, links and pair go first, so
 // that all the others change their positions.
-fn with_customer(source: Str, city: City, edit rng: random.Rng) -> Text {
+fn with_customer(source: Str, circle: Circle, edit rng: random.Rng) -> Text {
   bearing = (360.0 * rng.float()).to_radians()
-  at = city.center + Point { x: bearing.sin(), y: bearing.cos() }.scale(city.radius_km)
+  at = circle.center + Point { x: bearing.sin(), y: bearing.cos() }.scale(circle.radius_km)
   sites: List<Text> = ["\{\"name\": \"new\", \"x_km\": {at.x}, \"y_km\": {at.y}}"]
   links: List<Text> = [
     `{"name": "new0", "from": "new", "to": "s0", "kind": "radio", "ghz": 80, "margin_db": 1}`,
@@ -228,9 +228,9 @@ test "on the same circle, what two meshes share has the same figures" (seed: Int
   var rng = random.new(seed)
   bare = with_promises(any_study(edit rng), edit rng)
   snug = any_circle(study.parse(bare).mesh, edit rng)
-  city = City { ..snug, radius_km: snug.radius_km + 3.0 }  // This holds the sites on fiber too.
-  before = with_circle(bare, city.center.x, city.center.y, city.radius_km)
-  after = with_customer(before, city, edit rng)
+  circle = Circle { ..snug, radius_km: snug.radius_km + 3.0 }  // This holds the sites on fiber too.
+  before = with_circle(bare, circle.center.x, circle.center.y, circle.radius_km)
+  after = with_customer(before, circle, edit rng)
   with_tool(() => {
     expect without_new(findings_for(after, seed, "--cells 80 --workers {count}"))
       == without_new(findings_for(before, seed, "--cells 80 --workers 1"))

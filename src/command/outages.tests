@@ -40,9 +40,9 @@ test "cells are rough unless the study says otherwise" with scenarios {
 test "the findings for any small study are the model's" (seed: Int, cells: Few, count: Few)
     with scenarios {
   var rng = random.new(seed)
-  (source, city) = with_or_without_circle(any_study(edit rng), edit rng)
+  (source, circle) = with_or_without_circle(any_study(edit rng), edit rng)
   with_tool(() => {
     expect findings_for(source, seed, "--cells {cells} --workers {count}")
-      == model.findings_of(study.parse(source), city, seed, cells)
+      == model.findings_of(study.parse(source), circle, seed, cells)
   })
 }

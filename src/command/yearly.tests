@@ -128,9 +128,9 @@ test "the yearly figures for any small study are the model's" (seed: Int, count:
   set_time_limit(120s)
   var rng = random.new(seed)
   promised = with_promises(any_study(edit rng), edit rng)
-  (source, city) = with_or_without_circle(promised, edit rng)
+  (source, circle) = with_or_without_circle(promised, edit rng)
   plan = study.parse(source)
-  expected = yearly_model.run(plan, city, seed, 80)
+  expected = yearly_model.run(plan, circle, seed, 80)
   with_tool(() => {
     found = findings_for(source, seed, "--cells 80 --workers {count}")
     expect found.wet_cells == expected.wet_cells()
