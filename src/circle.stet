@@ -7,12 +7,12 @@ pub data Circle { center: Point, radius_km: F64 }
 pub fn Circle.of(network: Mesh) -> Circle {
   require not network.sites.is_empty()
   claim every link in network.links {
-    if link.medium is :radio(_) { result.holds(link.from) and result.holds(link.to) }
+    if link.medium is :radio(_) { result.holds(link.west) and result.holds(link.east) }
   }
 
   radios = network.links.filter(link => link.medium is :radio(_))
   if radios.is_empty() { return Circle.around(network.sites.map(site => site.at)) }
-  Circle.around(radios.map(link => link.from) + radios.map(link => link.to))
+  Circle.around(radios.map(link => link.west) + radios.map(link => link.east))
 }
 
 // If there's a radio link, no fiber link, site or pair can move the circle.

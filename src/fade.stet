@@ -72,9 +72,9 @@ fn Stretch.most_db(self, law: PowerLaw) -> F64 {
 
 // Returns none if the cell doesn't touch the link.
 fn wet_stretch(link: Link, cell: Cell, center: Point) -> Stretch? {
-  course = link.to - link.from
-  abreast = (center - link.from).dot(course) / course.length_squared()  // 0 is `from`, and 1 `to`.
-  nearest = link.from.mix(link.to, abreast.clamp(0.0, 1.0))
+  course = link.east - link.west
+  abreast = (center - link.west).dot(course) / course.length_squared()  // 0 is west, and 1 east.
+  nearest = link.west.mix(link.east, abreast.clamp(0.0, 1.0))
   rate_ceiling = cell.rate_ceiling(nearest - center)
   if rate_ceiling == 0.0 { return none }
 
@@ -104,7 +104,7 @@ fn measure_loss(link: Link, radio: Radio, cell: Cell, center: Point, wet: Stretc
   for piece in wet.first..wet.end {
     invariant if is_dry_outside(exposure, wet) { identical(db, exposure.db_before(piece)) }
 
-    at = link.from.mix(link.to, (F64(piece) + 0.5) / F64(wet.pieces))
+    at = link.west.mix(link.east, (F64(piece) + 0.5) / F64(wet.pieces))
     db += radio.law.db_per_km(cell.rate_at(at - center)) * wet.piece_km
   }
 

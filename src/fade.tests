@@ -105,7 +105,13 @@ fn any_scene(seed: Int, number: Int) -> Scene {
   course = any_offset(edit rng, min(radius_km * any_size(edit rng, 0.001, most_radii), 56_000.0))
   from = spot - course.scale(rng.float())
   law = attenuation.power_law(any_size(edit rng, 1.0, 1000.0), Polarization.all[rng.below(2)])
-  link = Link { name: "", from, to: from + course, medium: :radio(Radio { law, margin_db: 0.0 }) }
+  link = Link {
+    name: "",
+    west: from,
+    east: from + course,
+    medium: :radio(Radio { law, margin_db: 0.0 }),
+  }
+
   Scene { link, law, cell, second }
 }
 
@@ -120,9 +126,9 @@ test "the same goes for scenes of every scale" (seed: Int) {
 }
 
 // How far `point` is along the link from its start, in km. It's negative before the start.
-fn Link.km_to(self, point: Point) -> F64 { (point - @from).dot(@to - @from) / @length_km() }
+fn Link.km_to(self, point: Point) -> F64 { (point - @west).dot(@east - @west) / @length_km() }
 
-fn Link.at_km(self, km: F64) -> Point { @from.mix(@to, (km / @length_km()).clamp(0.0, 1.0)) }
+fn Link.at_km(self, km: F64) -> Point { @west.mix(@east, (km / @length_km()).clamp(0.0, 1.0)) }
 
 // The softest and hardest rain among 1,001 places on the link, up to `km` either side of `point`.
 fn Scene.rain_around(self, point: Point, km: F64) -> (F64, F64) {

@@ -8,7 +8,7 @@ const precision_km = 0.001
 // A link under a cell whose center has reached `center`.
 pub data Shower { link: read Link, cell: read Cell, center: Point }
 
-// `along` is 0 at the link's `from`, and 1 at its `to`.
+// `along` is 0 at the link's west end, and 1 at its east end.
 data Reading { along: F64, rate: F64 }
 
 // It's raining on some of `first..end`, out of the link's `pieces` equal ones. It's measured at
@@ -53,7 +53,7 @@ fn Shower.measure(self, along: F64) -> Reading {
   Reading { along: on_link, rate: @cell.rate_at(@place(on_link) - @center) }
 }
 
-// `mix` can miss `to` by a rounding error, and links that meet at a site should agree on it.
+// `mix` can miss `east` by a rounding error, and links that meet at a site should agree on it.
 fn Shower.place(self, along: F64) -> Point {
-  if along == 1.0 { @link.to } else { @link.from.mix(@link.to, along) }
+  if along == 1.0 { @link.east } else { @link.west.mix(@link.east, along) }
 }

@@ -30,7 +30,7 @@ pub spec fn Exposure.db_before(self, end: Int) -> F64 {
 
 // The rain in the middle of a piece counts for all of it.
 pub spec fn Exposure.db_on(self, piece: Int) -> F64 {
-  middle = @link.from.mix(@link.to, (F64(piece) + 0.5) / F64(@pieces()))
+  middle = @link.west.mix(@link.east, (F64(piece) + 0.5) / F64(@pieces()))
   @law.k * @cell.rate_at(middle - @center).pow(@law.alpha) * (@link.length_km() / F64(@pieces()))
 }
 

@@ -10,8 +10,9 @@ pub data Site { name: Text, at: Point }
 // A position in the mesh's list of links.
 pub type LinkId = Size
 
-// A study's links run from west to east, or else from south to north, whichever way it wrote them.
-pub data Link { name: Text, from: Point, to: Point, medium: Medium }
+// The ends go by where they are, whichever way the study wrote them. If one is due south of the
+// other, it counts as the west end.
+pub data Link { name: Text, west: Point, east: Point, medium: Medium }
 pub type Medium = radio(Radio) | fiber
 pub data Radio { law: PowerLaw, margin_db: Margin }
 pub type Margin = F64 where it >= 0.0, "can't be negative"
@@ -35,7 +36,7 @@ pub fn distance_mm(a: Point, b: Point) -> F64 {
   Point { x: whole_mm(a.x) - whole_mm(b.x), y: whole_mm(a.y) - whole_mm(b.y) }.length()
 }
 
-pub fn Link.length_km(self) -> F64 { distance(@from, @to) }
+pub fn Link.length_km(self) -> F64 { distance(@west, @east) }
 
 pub fn Mesh.link_name(self, id: LinkId) -> Text { @links[id].name }
 

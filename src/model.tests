@@ -48,7 +48,7 @@ pub fn circle_of(network: Mesh) -> Circle {
   var places = network.sites.map(site => site.at)
   radios = network.links.filter(link => link.medium is not :fiber)
   if not radios.is_empty() {
-    places.retain(at => radios.any(link => link.from == at or link.to == at))
+    places.retain(at => radios.any(link => link.west == at or link.east == at))
   }
 
   (xs, ys) = (places.sorted_by(at => at.x), places.sorted_by(at => at.y))

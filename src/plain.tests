@@ -7,11 +7,11 @@ import ./storm { Cell }
 // Measures every piece of the link.
 pub fn loss(link: Link, law: PowerLaw, cell: Cell, second: Int) -> F64 {
   center = cell.start + cell.km_per_second.scale(F64(second))
-  length = (link.from - link.to).length()
+  length = (link.west - link.east).length()
   pieces = (length / cell.radius_km * 16.0).ceil().to_int() else panic("the length isn't finite")
   var db = 0.0
   for piece in 0..pieces {
-    at = link.from.mix(link.to, (F64(piece) + 0.5) / F64(pieces))
+    at = link.west.mix(link.east, (F64(piece) + 0.5) / F64(pieces))
     rate = rain_rate(cell, at - center)
     db += law.k * rate.pow(law.alpha) * (length / F64(pieces))
   }

@@ -22,11 +22,12 @@ pub const smooth_cell = Cell {
 // It rains as little on one hot spot as on another, so that settles no tie in blame.
 pub const dry_cell = Cell { ..smooth_cell, core_mm_per_h: 0.0 }
 
+// The ends are used as given, so that a test can measure a link in either direction.
 pub fn radio_link(from: (F64, F64), to: (F64, F64), margin_db: F64) -> Link {
   Link {
     name: "radio",
-    from: Point { x: from.0, y: from.1 },
-    to: Point { x: to.0, y: to.1 },
+    west: Point { x: from.0, y: from.1 },
+    east: Point { x: to.0, y: to.1 },
     medium: :radio(Radio { law: attenuation.power_law(38.0, :horizontal), margin_db }),
   }
 }

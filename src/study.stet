@@ -100,12 +100,12 @@ fn build_circle(entry: CircleEntry, network: Mesh) -> Circle {
   radius_mm = mesh.whole_mm(entry.radius_km)
   for link in network.links {
     if link.medium is :fiber { continue }
-    from_mm = mesh.whole_mm(mesh.distance(center, link.from))
-    to_mm = mesh.whole_mm(mesh.distance(center, link.to))
-    if from_mm > radius_mm or to_mm > radius_mm {
+    west_mm = mesh.whole_mm(mesh.distance(center, link.west))
+    east_mm = mesh.whole_mm(mesh.distance(center, link.east))
+    if west_mm > radius_mm or east_mm > radius_mm {
       fail Invalid {
         message: "link \"{link.name}\": a radio link must lie inside the circle, "
-          + "but this one reaches {max(from_mm, to_mm) / mesh.mm_per_km} km from its center",
+          + "but this one reaches {max(west_mm, east_mm) / mesh.mm_per_km} km from its center",
       }
     }
   }
@@ -116,7 +116,7 @@ fn build_circle(entry: CircleEntry, network: Mesh) -> Circle {
 spec fn holds_radios(circle: Circle, network: Mesh) -> Bool {
   every link in network.links {
     if link.medium is :radio(_) {
-      not is_outside(circle, link.from) and not is_outside(circle, link.to)
+      not is_outside(circle, link.west) and not is_outside(circle, link.east)
     }
   }
 }
@@ -178,7 +178,7 @@ spec fn LinkEntry.describes(self, link: Link, sites: [SiteEntry]) -> Bool {
 }
 
 spec fn joins(link: Link, one: Point, other: Point) -> Bool {
-  identical((link.from, link.to), (one, other)) or identical((link.from, link.to), (other, one))
+  identical((link.west, link.east), (one, other)) or identical((link.west, link.east), (other, one))
 }
 
 spec fn LinkEntry.has_medium(self, medium: Medium) -> Bool {
@@ -242,7 +242,7 @@ fn build_link(entry: LinkEntry, sites: [Site], site_ids: Map<Text, Size>) -> Lin
   from = site_ids.get(entry.from) else fail entry.invalid("there's no site \"{entry.from}\"")
   to = site_ids.get(entry.to) else fail entry.invalid("there's no site \"{entry.to}\"")
   (west, east) = west_first(sites[from].at, sites[to].at)
-  var link = Link { name: entry.name, from: west, to: east, medium: :fiber }
+  var link = Link { name: entry.name, west, east, medium: :fiber }
   match entry.kind {
     // Ignoring these would hide a radio link's outages if its kind were wrong.
     :fiber => if entry.ghz is not none or entry.polarization is not none {

@@ -37,6 +37,11 @@ test "a study's names become positions, and its radios get their power laws" {
   ]
 }
 
+test "a link's ends are its west and east ones, whichever way it's written" {
+  links = parse(sample).mesh.links
+  expect links.map(link => (link.west.x, link.east.x)) == [(0.0, 3.0), (3.0, 6.0), (0.0, 6.0)]
+}
+
 fn problem_in(source: Str) -> Text {
   _ = parse(source) catch e { return e.message }
   "nothing"
@@ -354,7 +359,7 @@ test "two radio links between the same sites have the same hot spot, either way 
 
   if problem_in(source) == `link "pq": its two ends are in the same place` { return }
   plan = parse(source)
-  cell = plan.storms.draw_cell(Circle { center: plan.mesh.links[3].from, radius_km: 0.0 }, seed, 0)
+  cell = plan.storms.draw_cell(Circle { center: plan.mesh.links[3].west, radius_km: 0.0 }, seed, 0)
   for second in 0..cell.seconds {
     faded = fade.faded_links(plan.mesh.links[3..], cell, second)
     expect faded.get(0) == faded.get(1)
