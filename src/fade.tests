@@ -165,7 +165,7 @@ test "in any cell, it rains no harder on the link than within a meter of its hot
     if hardest - here > 0.01 * (hardest - softest) { misses += 1 }
   }
 
-  // In under one scene in 10,000, a narrow peak hides between readings, and a lower one is chosen.
+  // In under one scene in 10,000, a narrow peak hides between probes, and a lower one is chosen.
   expect misses <= 2
 }
 

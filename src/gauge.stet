@@ -7,15 +7,15 @@ import ./storm { Cell }
 pub type Rate = F64 where 0.0 < it <= 10_000.0, "must be above 0 and at most 10000"
 
 pub data Reading {
-  seconds: Size,          // g, the trial's seconds of rain above the rate.
-  weight: Integer,        // w, for minutes a year.
-  storm_weight: Integer,  // u, for storms a year.
-} where not weight.negative and not storm_weight.negative
+  seconds: Size,           // g, the trial's seconds of rain above the rate.
+  minute_weight: Integer,  // w, for minutes a year.
+  storm_weight: Integer,   // u, for storms a year.
+} where not minute_weight.negative and not storm_weight.negative
 
 // A study with no rate has no gauge, and its trials weigh nothing.
 pub const no_reading = Reading {
   seconds: 0,
-  weight: Integer.from_int(0),
+  minute_weight: Integer.from_int(0),
   storm_weight: Integer.from_int(0),
 }
 
@@ -36,7 +36,7 @@ pub fn read(rate: Rate?, circle: Circle, cell: Cell) -> Reading {
 
   // A cell at half the speed has twice the seconds, so each counts for half as much. Otherwise a
   // few cells that stall would decide the minutes.
-  Reading { seconds, weight: storm_weight.mul(in_whole_units(cell.km_per_h)), storm_weight }
+  Reading { seconds, minute_weight: storm_weight.mul(in_whole_units(cell.km_per_h)), storm_weight }
 }
 
 // Every float from the smallest radius or speed up is a whole number of these units, so no weight

@@ -30,5 +30,5 @@ test "a storm's weight is the two radii, and even the smallest isn't rounded" {
 test "the weight for minutes is that times the speed, and isn't rounded either" {
   km_per_h = each(0.1, 0.1.nextafter(1.0), 36.0, 999.9)
   reading = read(1.0, town, Cell { ..smooth_cell, km_per_h })
-  expect reading.weight.divide_to_float(reading.storm_weight) == km_per_h.ldexp(59)
+  expect reading.minute_weight.divide_to_float(reading.storm_weight) == km_per_h.ldexp(59)
 }

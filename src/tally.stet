@@ -219,7 +219,7 @@ pub fn Tally.of_trial(
     trials: 1,
     seconds: spells.sum(spell => spell.seconds()),
     link_seconds,
-    link_sums: link_seconds.map(down => reading.weight.mul_int(down)),
+    link_sums: link_seconds.map(down => reading.minute_weight.mul_int(down)),
     pairs,
     gauge: GaugeSums.of_trial(reading),
     spells: proof_only(spells),

@@ -79,14 +79,14 @@ test "the order of the trials makes no difference" (trials: List<List<List<Sampl
 
 test "each trial's outage and gauge seconds are weighted by its own weights" {
   var tally = Tally.new(network)
-  for (weight, storm_weight, seconds, spells) in [
+  for (minute_weight, storm_weight, seconds, spells) in [
     (2, 3, 5, [spell_of(3, [0, 2]), spell_of(4, [0])]),
     (10, 4, 0, [spell_of(1, [1, 2]), spell_of(6, [2])]),
     (100, 8, 1, [spell_of(1, [0]), spell_of(9, [])]),
   ] {
     reading = Reading {
       seconds,
-      weight: Integer.from_int(weight),
+      minute_weight: Integer.from_int(minute_weight),
       storm_weight: Integer.from_int(storm_weight),
     }
 
@@ -95,9 +95,9 @@ test "each trial's outage and gauge seconds are weighted by its own weights" {
 
   sums = tally.pairs[0].sums
   expect tally.gauge.wet_cells == 2
-  expect "{tally.gauge.seconds} {tally.gauge.squares} {tally.link_sums}"
+  expect "{tally.gauge.minute_weighted} {tally.gauge.squares} {tally.link_sums}"
     == "110 10100 [114, 10, 76, 0]"
   expect "{sums.primary} {sums.backup} {sums.joint}" == "124 76 16"
-  expect "{sums.storms} {tally.gauge.storm_seconds}" == "7 23"
+  expect "{sums.storms} {tally.gauge.storm_weighted}" == "7 23"
   expect "{sums.joint_squares} {sums.joint_by_gauge}" == "136 60"
 }

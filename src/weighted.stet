@@ -15,39 +15,40 @@ pub fn add_to(edit sum: Integer, more: Integer) {
   if not more.is_zero() { sum = sum.add(more) }
 }
 
+// The gauge's seconds, weighted for minutes a year and for storms a year.
 pub type GaugeSums {
   pub readonly wet_cells: Int = 0,
-  pub readonly seconds: Integer = zero,        // Σ(w·g)
-  pub readonly squares: Integer = zero,        // Σ(w·g)²
-  pub readonly storm_seconds: Integer = zero,  // Σ(u·g)
+  pub readonly minute_weighted: Integer = zero,  // Σ(w·g)
+  pub readonly squares: Integer = zero,          // Σ(w·g)²
+  pub readonly storm_weighted: Integer = zero,   // Σ(u·g)
 }
 
 pub fn GaugeSums.new() -> GaugeSums { GaugeSums {} }
 
 pub fn GaugeSums.of_trial(reading: Reading) -> GaugeSums {
-  seconds = reading.weight.mul_int(reading.seconds)
+  minute_weighted = reading.minute_weight.mul_int(reading.seconds)
   GaugeSums {
     wet_cells: Int(reading.seconds > 0),
-    seconds,
-    squares: seconds.mul(seconds),
-    storm_seconds: reading.storm_weight.mul_int(reading.seconds),
+    minute_weighted,
+    squares: minute_weighted.mul(minute_weighted),
+    storm_weighted: reading.storm_weight.mul_int(reading.seconds),
   }
 }
 
 pub spec fn GaugeSums.is_total_of(self, one: GaugeSums, other: GaugeSums) -> Bool {
   @wet_cells == one.wet_cells + other.wet_cells
-    and @seconds.value() == one.seconds.value() + other.seconds.value()
+    and @minute_weighted.value() == one.minute_weighted.value() + other.minute_weighted.value()
     and @squares.value() == one.squares.value() + other.squares.value()
-    and @storm_seconds.value() == one.storm_seconds.value() + other.storm_seconds.value()
+    and @storm_weighted.value() == one.storm_weighted.value() + other.storm_weighted.value()
 }
 
 pub fn GaugeSums.add(edit self, other: GaugeSums) {
   claim @is_total_of(old self, other)
 
   @wet_cells += other.wet_cells
-  add_to(edit @seconds, other.seconds)
+  add_to(edit @minute_weighted, other.minute_weighted)
   add_to(edit @squares, other.squares)
-  add_to(edit @storm_seconds, other.storm_seconds)
+  add_to(edit @storm_weighted, other.storm_weighted)
 }
 
 pub type PairSums {
@@ -67,7 +68,7 @@ pub fn PairSums.new() -> PairSums { PairSums {} }
 pub fn PairSums.of_trial(reading: Reading, primary: Int, backup: Int, joint: Int) -> PairSums {
   proved require 0 <= joint <= min(primary, backup)
 
-  weight = reading.weight
+  weight = reading.minute_weight
   weighted_joint = weight.mul_int(joint)
   PairSums {
     primary: weight.mul_int(primary),

@@ -133,7 +133,7 @@ test "a cell counts for as much in the minutes a year at any speed" (seed: Int) 
 
   // Each is a sum from both runs, and the number of times that it's rounded.
   var sums: List<(Integer, Integer, Int)> = [
-    (slow.gauge.seconds, fast.gauge.seconds, count_starts(wet)),
+    (slow.gauge.minute_weighted, fast.gauge.minute_weighted, count_starts(wet)),
   ]
 
   for id, sum in slow.link_sums {
@@ -148,7 +148,7 @@ test "a cell counts for as much in the minutes a year at any speed" (seed: Int) 
   }
 
   fast_cell = fast_plan.storms.draw_cell(fast_plan.circle, seed, 0)
-  one_second = gauge.read(fast_plan.rate, fast_plan.circle, fast_cell).weight
+  one_second = gauge.read(fast_plan.rate, fast_plan.circle, fast_cell).minute_weight
   for (one, other, roundings) in sums {
     expect one.sub(other).abs().compare(one_second.mul_int(roundings)) <= 0
   }

@@ -69,7 +69,7 @@ pub fn of_pair(network: Mesh, pair: Pair, sums: PairSums, gauge: GaugeSums) -> Y
     joint_minutes: within_year(joint),
     low_minutes: low,
     high_minutes: high,
-    storms: divide(sums.storms.mul_int(31_536), gauge.storm_seconds.mul_int(10)),
+    storms: divide(sums.storms.mul_int(31_536), gauge.storm_weighted.mul_int(10)),
     availability_percent: availability_percent(sums.joint, gauge),
     verdict: pair.promise.map(promise => judge(low, high, allowed_minutes(promise))),
   }
@@ -86,7 +86,7 @@ fn within_year(amount: F64) -> F64 { amount.clamp(0.0, minutes_per_year) }
 
 // 52.56 × q
 fn minutes(sum: Integer, gauge: GaugeSums) -> Amount {
-  divide(sum.mul_int(minutes_per_percent), gauge.seconds.mul_int(100))
+  divide(sum.mul_int(minutes_per_percent), gauge.minute_weighted.mul_int(100))
 }
 
 // 3 × 52.56 / the wet cells, for rare outages that the run missed.
@@ -96,7 +96,7 @@ fn missed_minutes(gauge: GaugeSums) -> Amount {
 
 // 1.96 × 52.56 × √(Σ(w·s − q·w·g)²) / Σ(w·g). No trial knows q, so the square is multiplied out.
 fn error_minutes(sums: PairSums, gauge: GaugeSums) -> Amount {
-  (joint, wet) = (sums.joint, gauge.seconds)  // q is joint / wet.
+  (joint, wet) = (sums.joint, gauge.minute_weighted)  // q is joint / wet.
   scatter = sums.joint_squares.mul(wet.pow(2))
     .sub(sums.joint_by_gauge.mul(joint).mul(wet).mul_int(2))
     .add(gauge.squares.mul(joint.pow(2)))
@@ -106,8 +106,8 @@ fn error_minutes(sums: PairSums, gauge: GaugeSums) -> Amount {
 
 // 100 − q / 100, or 0 if the outage fills the year.
 fn availability_percent(joint: Integer, gauge: GaugeSums) -> F64 {
-  left = gauge.seconds.mul_int(10_000).sub(joint)
-  if left.negative { 0.0 } else { divide(left, gauge.seconds.mul_int(100)) }
+  left = gauge.minute_weighted.mul_int(10_000).sub(joint)
+  if left.negative { 0.0 } else { divide(left, gauge.minute_weighted.mul_int(100)) }
 }
 
 // (100 − promise) × 5,256, by the promise's decimal digits. As floats, 100 − 99.9997 is under

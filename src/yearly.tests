@@ -18,16 +18,16 @@ data Trial {
   joint: u32 = 0,
   primary: u32 = 0,
   backup: u32 = 0,
-  weight: u32 = 1,
+  storm_weight: u32 = 1,
   speed: u32 = 1,
-} where weight > 0 and speed > 0
+} where storm_weight > 0 and speed > 0
 
 fn figures_of(trials: [Trial], pair: Pair = radios) -> Yearly? {
   var sums = PairSums.new(), gauge = GaugeSums.new()
   for trial in trials {
-    storm_weight = Integer.from_int(trial.weight).shl(52)
-    weight = storm_weight.mul_int(trial.speed).shl(52)
-    reading = Reading { seconds: trial.gauge, weight, storm_weight }
+    storm_weight = Integer.from_int(trial.storm_weight).shl(52)
+    minute_weight = storm_weight.mul_int(trial.speed).shl(52)
+    reading = Reading { seconds: trial.gauge, minute_weight, storm_weight }
     joint = Int(trial.joint)
     sums.add(PairSums.of_trial(reading, joint + trial.primary, joint + trial.backup, joint))
     gauge.add(GaugeSums.of_trial(reading))
