@@ -1,0 +1,64 @@
+// What it means for a Study to be true to its file. This is only for claims.
+part of study
+
+spec fn LinkEntry.describes(self, link: Link, sites: [SiteEntry]) -> Bool {
+  link.name == @name
+    and (any one in sites {
+      one.name == @from and any other in sites {
+        other.name == @to
+          and joins(
+            link,
+            Point { x: one.x_km, y: one.y_km },
+            Point { x: other.x_km, y: other.y_km },
+          )
+      }
+    })
+    and @has_medium(link.medium)
+}
+
+spec fn joins(link: Link, one: Point, other: Point) -> Bool {
+  identical((link.west, link.east), (one, other)) or identical((link.west, link.east), (other, one))
+}
+
+spec fn LinkEntry.has_medium(self, medium: Medium) -> Bool {
+  :radio(radio) = medium else return @kind is :fiber
+  @kind is :radio
+    and @margin_db == radio.margin_db
+    and @ghz is some(ghz)
+    and identical(radio.law, attenuation.power_law(ghz, @polarization else :horizontal))
+}
+
+spec fn are_named(route: [LinkId], names: [Text], links: [LinkEntry]) -> Bool {
+  route.size == names.size
+    and every at, id in route { id < links.size and links[id].name == names[at] }
+}
+
+// Both routes run between the same two different sites, and the backup may run either way.
+spec fn do_routes_meet(pair: Pair, links: [LinkEntry]) -> Bool {
+  any start: Text {
+    leads_to(pair.primary, start, links) is some(end)
+      and start != end
+      and (leads_to(pair.backup, start, links) == end or leads_to(pair.backup, end, links) == start)
+  }
+}
+
+// The site that you get to by following the route from `start`, or none if it can't be followed.
+spec fn leads_to(route: [LinkId], start: Text, links: [LinkEntry]) -> Text? {
+  id = route.last() else return start
+  site = try leads_to(route[..route.size - 1], start, links)
+  link = try links.get(id)
+  if site == link.from { link.to } else if site == link.to { link.from } else { none }
+}
+
+spec fn holds_radios(circle: Circle, network: Mesh) -> Bool {
+  every link in network.links {
+    if link.medium is :radio(_) {
+      not is_outside(circle, link.west) and not is_outside(circle, link.east)
+    }
+  }
+}
+
+// An edge is settled to the nearest millimeter.
+spec fn is_outside(circle: Circle, place: Point) -> Bool {
+  (mesh.distance(circle.center, place) * 1e6).round() > (circle.radius_km * 1e6).round()
+}
