@@ -24,11 +24,8 @@ pub fn parse(source: [u8]) -> Study {
     }
   }
 
-  // No radio link is left out of the storms' way. Circle.of claims that of the circle that it works
-  // out.
-  claim if succeeds {
-    identical(result.circle, Circle.of(result.mesh)) or holds_radios(result.circle, result.mesh)
-  }
+  // Either way, no radio link is left out of the storms' way.
+  claim if succeeds { holds_radios(result.circle, result.mesh) }
 
   // The storms, the areas and the rate are the file's own.
   claim if succeeds {

@@ -17,6 +17,8 @@ fn build_circle(entry: CircleEntry, network: Mesh) -> Circle {
     west_mm = mesh.whole_mm(mesh.distance(center, link.west))
     east_mm = mesh.whole_mm(mesh.distance(center, link.east))
     if west_mm > radius_mm or east_mm > radius_mm {
+      proof rounding_keeps_inside(mesh.distance(center, link.west), entry.radius_km)
+      proof rounding_keeps_inside(mesh.distance(center, link.east), entry.radius_km)
       fail Invalid {
         message: "link \"{link.name}\": a radio link must lie inside the circle, "
           + "but this one reaches {max(west_mm, east_mm) / mesh.mm_per_km} km from its center",

@@ -2,18 +2,19 @@
 part of study
 
 spec fn LinkEntry.describes(self, link: Link, sites: [SiteEntry]) -> Bool {
-  link.name == @name
-    and (any one in sites {
-      one.name == @from and any other in sites {
-        other.name == @to
-          and joins(
-            link,
-            Point { x: one.x_km, y: one.y_km },
-            Point { x: other.x_km, y: other.y_km },
-          )
-      }
-    })
-    and @has_medium(link.medium)
+  link.name == @name and @has_ends(link, sites) and @has_medium(link.medium)
+}
+
+// The link runs between the two sites that were named, either way around.
+spec fn LinkEntry.has_ends(self, link: Link, sites: [SiteEntry]) -> Bool {
+  (is_site_at(@from, link.west, sites) and is_site_at(@to, link.east, sites))
+    or (is_site_at(@from, link.east, sites) and is_site_at(@to, link.west, sites))
+}
+
+spec fn is_site_at(name: Str, place: Point, sites: [SiteEntry]) -> Bool {
+  any site in sites {
+    site.name == name and identical(place, Point { x: site.x_km, y: site.y_km })
+  }
 }
 
 spec fn joins(link: Link, one: Point, other: Point) -> Bool {
@@ -58,7 +59,8 @@ spec fn holds_radios(circle: Circle, network: Mesh) -> Bool {
   }
 }
 
-// An edge is settled to the nearest millimeter.
+// It's past the edge, and still is when both are settled to the nearest millimeter.
 spec fn is_outside(circle: Circle, place: Point) -> Bool {
-  (mesh.distance(circle.center, place) * 1e6).round() > (circle.radius_km * 1e6).round()
+  km = mesh.distance(circle.center, place)
+  km > circle.radius_km and (km * 1e6).round() > (circle.radius_km * 1e6).round()
 }
