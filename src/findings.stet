@@ -2,7 +2,8 @@
 // to blame. A tally's causes are in whatever order the workers found them, so every sort here
 // breaks all ties.
 import json { Json }
-import ./area { Cause, Grid, Square }
+import ./area { Grid, Square }
+import ./blame { Cause, Charges }
 import ./gauge { Rate }
 import ./mesh { Point, Promise }
 import ./study { Study }
@@ -170,10 +171,10 @@ fn describe_pair(plan: Study, counts: PairTally, gauge: GaugeSums) -> PairFindin
   }
 }
 
-// The seconds that each cause was charged.
+// A cause, and the seconds that it was charged.
 type Charge = MapEntry<Cause, Int>
 
-fn describe_areas(plan: Study, causes: Map<Cause, Int>) -> List<AreaFinding> {
+fn describe_areas(plan: Study, causes: Charges) -> List<AreaFinding> {
   claim result.sum(found => found.joint_seconds) == causes.values().sum()
   claim are_in_order(result)
   claim every found in result { found.is_from(causes, plan.grid) }
@@ -216,7 +217,7 @@ fn rank_areas(areas: [AreaFinding]) -> List<AreaFinding> {
 }
 
 // The area is at the center of some cause's square, and has all the seconds charged to that square.
-spec fn AreaFinding.is_from(self, causes: Map<Cause, Int>, grid: Grid) -> Bool {
+spec fn AreaFinding.is_from(self, causes: Charges, grid: Grid) -> Bool {
   any cause in causes.keys() {
     charges = causes.entry_list().filter(charge => charge.key.square == cause.square)
     identical(Point { x: @x_km, y: @y_km }, grid.center_of(cause.square))

@@ -1,6 +1,7 @@
 // Counts the outage seconds of each link, route and pair.
 import big { Integer }
-import ./area { Cause, Grid, Suspect }
+import ./area { Grid }
+import ./blame { Charges }
 import ./count
 import ./fade { Faded }
 import ./gauge { Reading }
@@ -16,8 +17,8 @@ pub type PairTally {
   pub readonly primary_seconds: Int = 0,
   pub readonly backup_seconds: Int = 0,
   pub readonly joint_seconds: Int = 0,
-  pub readonly joint_cells: Int = 0,             // The trials that had a joint outage.
-  pub readonly causes: Map<Cause, Int> = Map(),  // The joint seconds of each.
+  pub readonly joint_cells: Int = 0,  // The trials that had a joint outage.
+  pub readonly causes: Charges = Map(),
   pub readonly sums: PairSums = PairSums.new(),
 }
   // A pair's joint outage seconds never exceed either route's own.
@@ -31,8 +32,6 @@ pub type PairTally {
   claim 0 <= @joint_cells <= @joint_seconds
   claim if @joint_seconds > 0 { @joint_cells > 0 }
 
-spec fn PairTally.charged(self, cause: Cause) -> Int { @causes.get(cause) else 0 }
-
 // A route is down exactly when one of its links is faded, and the pair exactly when both routes
 // are.
 spec fn PairTally.is_sum_of(self, spells: [Spell]) -> Bool {
@@ -41,31 +40,9 @@ spec fn PairTally.is_sum_of(self, spells: [Spell]) -> Bool {
     and @joint_seconds == count.by_spell(spells, @pair.primary, @pair.backup)
 }
 
-// Each second goes to its own cause and no other, and the cell is blamed once if at all.
-spec fn PairTally.blames(self, cell: Cell, spells: [Spell], grid: Grid) -> Bool {
-  @joint_cells == Int(@joint_seconds > 0) and every cause: Cause {
-    @charged(cause) == spells.sum(spell => {
-      if area.find_suspects(@pair, spell.faded, grid) is some(suspects) {
-        seconds_blamed(cause, suspects, cell, spell.start, spell.end)
-      } else {
-        0
-      }
-    })
-  }
-}
-
-spec fn seconds_blamed(
-  cause: Cause,
-  suspects: [Suspect],
-  cell: Cell,
-  start: Size,
-  end: Size,
-) -> Int {
-  if suspects is [only] {
-    return if only.cause == cause { end - start } else { 0 }
-  }
-
-  range_list(start, end).count(second => area.blame(suspects, cell, second) == cause)
+// The cell is counted once if at all, and each joint second goes to its own cause.
+spec fn PairTally.is_of_one_cell(self, cell: Cell, spells: [Spell], grid: Grid) -> Bool {
+  @joint_cells == Int(@joint_seconds > 0) and blame.is_right(@causes, @pair, spells, cell, grid)
 }
 
 fn PairTally.of_trial(
@@ -75,48 +52,25 @@ fn PairTally.of_trial(
   grid: Grid,
   reading: Reading,
 ) -> PairTally {
-  claim result.pair == pair and result.is_sum_of(spells) and result.blames(cell, spells, grid)
+  claim result.pair == pair
+    and result.is_sum_of(spells)
+    and result.is_of_one_cell(cell, spells, grid)
 
-  var primary_seconds = 0, backup_seconds = 0, joint_seconds = 0, causes = Map<Cause, Int>()
+  var primary_seconds = 0, backup_seconds = 0, joint_seconds = 0, causes = Charges()
   for spell in spells {
     is_primary_down = is_down(pair.primary, spell.faded)
     is_backup_down = is_down(pair.backup, spell.faded)
     if is_primary_down { primary_seconds += spell.seconds() }
     if is_backup_down { backup_seconds += spell.seconds() }
     if is_primary_down and is_backup_down {
-      suspects = area.find_suspects(pair, spell.faded, grid) else panic("both routes are down")
       joint_seconds += spell.seconds()
-      charge(edit causes, suspects, cell, spell)
+      blame.charge(edit causes, pair, spell, cell, grid)
     }
   }
 
   joint_cells = Int(joint_seconds > 0)
   sums = PairSums.of_trial(reading, primary_seconds, backup_seconds, joint_seconds)
   PairTally { pair, primary_seconds, backup_seconds, joint_seconds, joint_cells, causes, sums }
-}
-
-// A spell's hot spots stay put while the rain on them changes, so a tie is settled every second.
-fn charge(edit causes: Map<Cause, Int>, suspects: [Suspect], cell: Cell, spell: Spell) {
-  claim causes.values().sum() == (old causes).values().sum() + spell.end - spell.start
-  claim if every _, seconds in old causes { seconds > 0 } {
-    every _, seconds in causes { seconds > 0 }
-  }
-
-  claim every cause: Cause {
-    (causes.get(cause) else 0)
-      == ((old causes).get(cause) else 0)
-        + seconds_blamed(cause, suspects, cell, spell.start, spell.end)
-  }
-
-  if suspects is [only] {
-    causes.get_or_insert(only.cause, 0) += spell.seconds()
-    return
-  }
-
-  for second in spell.start..spell.end {
-    cause = area.blame(suspects, cell, second) else panic("there's a suspect")
-    causes.get_or_insert(cause, 0) += 1
-  }
 }
 
 spec fn PairTally.is_total_of(self, one: PairTally, other: PairTally) -> Bool {
@@ -126,7 +80,7 @@ spec fn PairTally.is_total_of(self, one: PairTally, other: PairTally) -> Bool {
     and @joint_seconds == one.joint_seconds + other.joint_seconds
     and @joint_cells == one.joint_cells + other.joint_cells
     and @sums.is_total_of(one.sums, other.sums)
-    and every cause: Cause { @charged(cause) == one.charged(cause) + other.charged(cause) }
+    and blame.is_total_of(@causes, one.causes, other.causes)
 }
 
 fn PairTally.add(edit self, other: PairTally) {
@@ -136,18 +90,8 @@ fn PairTally.add(edit self, other: PairTally) {
   @backup_seconds += other.backup_seconds
   @joint_seconds += other.joint_seconds
   @joint_cells += other.joint_cells
-  add_charges(edit @causes, other.causes)
+  blame.add_charges(edit @causes, other.causes)
   @sums.add(other.sums)
-}
-
-fn add_charges(edit causes: Map<Cause, Int>, more: Map<Cause, Int>) {
-  claim causes.values().sum() == (old causes).values().sum() + more.values().sum()
-  claim every cause: Cause {
-    causes.has(cause) == ((old causes).has(cause) or more.has(cause))
-      and (causes.get(cause) else 0) == ((old causes).get(cause) else 0) + (more.get(cause) else 0)
-  }
-
-  for cause, seconds in more { causes.get_or_insert(cause, 0) += seconds }
 }
 
 // Everything here is a sum of whole numbers, so the order of the trials makes no difference.
@@ -201,7 +145,7 @@ pub fn Tally.of_trial(
   claim result.trials == 1 and identical(result.spells, spells)
   claim result.link_seconds.size == network.links.size
   claim result.pairs.map(counts => counts.pair) == network.pairs
-  claim every counts in result.pairs { counts.blames(cell, spells, grid) }
+  claim every counts in result.pairs { counts.is_of_one_cell(cell, spells, grid) }
 
   link_seconds = count_links(network.links.size, spells)
 

@@ -1,4 +1,5 @@
 import ./area { Square }
+import ./blame { Cause }
 import ./mesh { Point }
 import ./samples { dry_cell, figures, radio_link, smooth_cell }
 

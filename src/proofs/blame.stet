@@ -1,5 +1,5 @@
 // Shows that a pair has the same suspects however it's listed, and that their order isn't used.
-part of area
+part of blame
 
 // Blame goes by which links are on each route, and not by the order that they're listed in.
 pub proof fn listing_is_ignored(
@@ -16,7 +16,7 @@ pub proof fn listing_is_ignored(
       and find_suspects(relisted, faded, grid) returns some(other)
       and (every suspect in one { suspect.is_measured(cell, second) })
       and (every suspect in other { suspect.is_measured(cell, second) }) {
-    blame(one, cell, second) == blame(other, cell, second)
+    choose(one, cell, second) == choose(other, cell, second)
   }
 
   if find_suspects(pair, faded, grid) returns some(one)
@@ -88,7 +88,8 @@ proof fn same_suspects_same_blame(
     is_among(suspect, one) and suspect.is_from(relisted, faded, grid)
   }
 
-  claim if blame(one, cell, second) returns some(a) and blame(other, cell, second) returns some(b) {
+  claim if choose(one, cell, second) returns some(a)
+      and choose(other, cell, second) returns some(b) {
     a == b
   }
 }
