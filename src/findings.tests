@@ -1,3 +1,4 @@
+import ./gauge { no_reading }
 import ./mesh { LinkId, Mesh, Point, Site }
 import ./samples { dry_cell }
 import ./trial { Spell }
@@ -16,7 +17,7 @@ fn findings_of(outages: [Outage]) -> Findings {
     spot = Point { x: outage.x, y: outage.y }
     faded = Map.of_pairs([(outage.links.0, spot), (outage.links.1, spot)])
     spell = Spell { start: 0, end: outage.seconds, faded }
-    totals.add(Tally.of_trial(plan.mesh, plan.grid, dry_cell, [spell]))
+    totals.add(Tally.of_trial(plan.mesh, plan.grid, dry_cell, [spell], no_reading))
   }
 
   summarize(plan, 1, totals)
@@ -99,7 +100,8 @@ fn Layout.area(self, block: Meters, shift: Squares) -> AreaFinding {
   grid = Grid { side_km: km_of(2, block) }
   plan = Study { ..town, mesh: Mesh { ..town.mesh, sites }, grid }
   faded = Map.of_pairs(List.filled_by(4, link => (LinkId(link), place(@spots[link], block, shift))))
-  totals = Tally.of_trial(plan.mesh, grid, dry_cell, [Spell { start: 0, end: 1, faded }])
+  spell = Spell { start: 0, end: 1, faded }
+  totals = Tally.of_trial(plan.mesh, grid, dry_cell, [spell], no_reading)
   describe_pair(plan, totals.pairs[1], totals.gauge).areas[0]
 }
 

@@ -140,7 +140,7 @@ pub fn Tally.of_trial(
   grid: Grid,
   cell: Cell,
   spells: [Spell],
-  reading: Reading = gauge.no_reading,
+  reading: Reading,
 ) -> Tally {
   claim result.trials == 1 and identical(result.spells, spells)
   claim result.link_seconds.size == network.links.size

@@ -1,5 +1,6 @@
 import ./area { Square }
 import ./blame { Cause }
+import ./gauge { no_reading }
 import ./mesh { Point }
 import ./samples { dry_cell, figures, radio_link, smooth_cell }
 
@@ -25,7 +26,7 @@ fn spell_of(seconds: Size, links: [LinkId]) -> Spell {
 fn tally_of(trials: [List<Spell>]) -> Tally {
   var tally = Tally.new(network)
   for spells in trials {
-    tally.add(Tally.of_trial(network, Grid { side_km: 1.0 }, dry_cell, spells))
+    tally.add(Tally.of_trial(network, Grid { side_km: 1.0 }, dry_cell, spells, no_reading))
   }
 
   tally
@@ -66,7 +67,7 @@ test "a tie is settled in each second of a spell, as the rain moves" {
   faded =
     Map.of([(0, -0.5), (1, 0.5), (2, 0.0)], ((link, x)) => (LinkId(link), Point { x, y: 0.0 }))
   spell = Spell { start: 290, end: 330, faded }
-  tally = Tally.of_trial(network, Grid { side_km: 9.0 }, smooth_cell, [spell])
+  tally = Tally.of_trial(network, Grid { side_km: 9.0 }, smooth_cell, [spell], no_reading)
   expect tally.pairs[0].causes.map((cause, seconds) => (cause.primary_link, seconds))
     == [(0, 11), (1, 29)]
 }
