@@ -7,8 +7,10 @@ import ./mesh { Mesh, Pair, Promise }
 import ./weighted { GaugeSums, PairSums }
 
 pub const min_wet_cells = 30
-const minutes_per_year = 525_600.0
-const minutes_per_percent = 5256
+const minutes_per_year = 525_600
+
+// The gauge is above the rate for 0.01% of a year, which is one part in this many.
+const gauge_parts = 10_000
 
 type Amount = F64 where 0.0 <= it <= F64.max_value()
 
@@ -29,7 +31,8 @@ pub data Yearly {
 
 pub Yearly is Json { writes_null = true }
 
-// The joint minutes lie in their range, and the verdict goes by the whole of it.
+// The joint minutes lie in their range, and the verdict goes by the whole of it. So nobody is told
+// that a promise is kept when the joint minutes break it, or the other way around.
 pub spec fn Yearly.is_sound(self, promise: Promise?) -> Bool {
   0.0 <= @low_minutes <= @joint_minutes <= @high_minutes <= 525_600.0 and match promise {
     none => @verdict is none
@@ -50,12 +53,6 @@ pub fn of_pair(network: Mesh, pair: Pair, sums: PairSums, gauge: GaugeSums) -> Y
   claim (result is none) == (gauge.wet_cells < 30)
   claim if result is some(year) { year.is_sound(pair.promise) }
 
-  // Nobody is told that a promise is kept when the joint minutes break it, or the other way around.
-  claim if result is some(year) and pair.promise is some(promise) {
-    (if year.verdict == :kept { year.joint_minutes <= allowed_minutes(promise) })
-      and if year.verdict == :broken { year.joint_minutes > allowed_minutes(promise) }
-  }
-
   if gauge.wet_cells < min_wet_cells { return none }
 
   // Rain can't take down a route with no radio, so no outage was missed, and High comes to 0.
@@ -69,7 +66,7 @@ pub fn of_pair(network: Mesh, pair: Pair, sums: PairSums, gauge: GaugeSums) -> Y
     joint_minutes: within_year(joint),
     low_minutes: low,
     high_minutes: high,
-    storms: divide(sums.storms.mul_int(31_536), gauge.storm_weighted.mul_int(10)),
+    storms: storms_a_year(sums, gauge),
     availability_percent: availability_percent(sums.joint, gauge),
     verdict: pair.promise.map(promise => judge(low, high, allowed_minutes(promise))),
   }
@@ -82,16 +79,26 @@ fn range_around(joint: Amount, error: Amount, missed: Amount) -> (F64, F64) {
   (within_year(joint - error), within_year(joint + error + missed))
 }
 
-fn within_year(amount: F64) -> F64 { amount.clamp(0.0, minutes_per_year) }
+fn within_year(amount: F64) -> F64 { amount.clamp(0.0, F64(minutes_per_year)) }
+
+// 52.56 × part / whole, where 52.56 is the gauge's minutes in a year.
+fn of_gauge_minutes(part: Integer, whole: Integer) -> Amount {
+  divide(part.mul_int(minutes_per_year), whole.mul_int(gauge_parts))
+}
 
 // 52.56 × q
 fn minutes(sum: Integer, gauge: GaugeSums) -> Amount {
-  divide(sum.mul_int(minutes_per_percent), gauge.minute_weighted.mul_int(100))
+  of_gauge_minutes(sum, gauge.minute_weighted)
+}
+
+// The sums give storms for each of the gauge's seconds, and a year has 60 × 52.56 of those.
+fn storms_a_year(sums: PairSums, gauge: GaugeSums) -> Amount {
+  of_gauge_minutes(sums.storms.mul_int(60), gauge.storm_weighted)
 }
 
 // 3 × 52.56 / the wet cells, for rare outages that the run missed.
 fn missed_minutes(gauge: GaugeSums) -> Amount {
-  divide(Integer.from_int(3 * minutes_per_percent), Integer.from_int(gauge.wet_cells).mul_int(100))
+  of_gauge_minutes(Integer.from_int(3), Integer.from_int(gauge.wet_cells))
 }
 
 // 1.96 × 52.56 × √(Σ(w·s − q·w·g)²) / Σ(w·g). No trial knows q, so the square is multiplied out.
@@ -101,13 +108,15 @@ fn error_minutes(sums: PairSums, gauge: GaugeSums) -> Amount {
     .sub(sums.joint_by_gauge.mul(joint).mul(wet).mul_int(2))
     .add(gauge.squares.mul(joint.pow(2)))
 
-  1.96 * 52.56 * divide(scatter, wet.pow(4)).sqrt()
+  gauge_minutes = F64(minutes_per_year) / F64(gauge_parts)
+  1.96 * gauge_minutes * divide(scatter, wet.pow(4)).sqrt()
 }
 
 // 100 − q / 100, or 0 if the outage fills the year.
 fn availability_percent(joint: Integer, gauge: GaugeSums) -> F64 {
-  left = gauge.minute_weighted.mul_int(10_000).sub(joint)
-  if left.negative { 0.0 } else { divide(left, gauge.minute_weighted.mul_int(100)) }
+  year = gauge.minute_weighted.mul_int(gauge_parts)
+  left = year.sub(joint)
+  if left.negative { 0.0 } else { divide(left.mul_int(100), year) }
 }
 
 // (100 − promise) × 5,256, by the promise's decimal digits. As floats, 100 − 99.9997 is under
@@ -117,7 +126,7 @@ fn allowed_minutes(promise: Promise) -> Amount {
   ten = Integer.from_int(10)
   scale = ten.pow(max(-exponent, 0))
   left = scale.mul_int(100).sub(ten.pow(max(exponent, 0)).mul_int(digits))
-  divide(left.mul_int(minutes_per_percent), scale)
+  divide(left.mul_int(minutes_per_year), scale.mul_int(100))
 }
 
 fn judge(low: F64, high: F64, allowed: F64) -> Verdict {
