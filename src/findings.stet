@@ -5,14 +5,11 @@ import json { Json }
 import ./area { Grid, Square }
 import ./blame { Cause, Charges }
 import ./gauge { Rate }
-import ./mesh { Point, Promise }
+import ./mesh { LinkId, Point, Promise }
 import ./study { Study }
 import ./tally { PairTally, Tally }
-import ./weighted { GaugeSums }
-import ./yearly { Yearly }
+import ./yearly { Scale, Yearly }
 
-// A yearly figure is none if the study has no rate, which leaves it out of the JSON. It's
-// `some(none)`, or null, if there are too few wet cells.
 pub data Findings {
   seed: Int,
   cells: Int,
@@ -20,9 +17,16 @@ pub data Findings {
   area_km: F64,
   pairs: List<PairFinding>,  // The worst is first.
   links: List<LinkFinding>,  // The worst is first.
-  wet_cells: Int? = none,
-  rate: Rate? = none,
+  year: Year,
 }
+
+// This alone says whether there are yearly figures.
+pub type Year = no_rate | too_few_wet_cells(Basis) | scaled(Basis, Figures)
+
+pub data Basis { rate: Rate, wet_cells: Int }
+
+// Each list is in the same order as the findings' own.
+pub data Figures { pairs: List<Yearly>, link_minutes: List<F64> }
 
 pub data PairFinding {
   name: Text,
@@ -32,7 +36,6 @@ pub data PairFinding {
   backup_seconds: Int,
   shared_links: List<Text>,  // These are on both routes.
   areas: List<AreaFinding>,  // The worst is first.
-  yearly: Yearly?? = none,
   promise: Promise? = none,
 }
 
@@ -45,11 +48,11 @@ pub data AreaFinding {
 }
 
 pub data CauseFinding { primary_link: Text, backup_link: Text, joint_seconds: Int }
-pub data LinkFinding { name: Text, outage_seconds: Int, yearly_minutes: F64?? = none }
+pub data LinkFinding { name: Text, outage_seconds: Int }
 
-// Only the text report repeats what the study gave.
-pub Findings is Json { skip rate }
+// Only the text report repeats the promise.
 pub PairFinding is Json { skip promise }
+pub LinkFinding is Json
 
 pub fn summarize(plan: Study, seed: Int, totals: Tally) -> Findings {
   require totals.link_seconds.size == plan.mesh.links.size
@@ -61,7 +64,6 @@ pub fn summarize(plan: Study, seed: Int, totals: Tally) -> Findings {
   spec own = range_list(0, plan.mesh.links.size).map(id => LinkFinding {
     name: plan.mesh.links[id].name,
     outage_seconds: totals.link_seconds[id],
-    yearly_minutes: if_rated(plan, yearly.of_link(totals.link_sums[id], totals.gauge)),
   })
 
   claim is_permutation(result.links, own)
@@ -86,14 +88,24 @@ pub fn summarize(plan: Study, seed: Int, totals: Tally) -> Findings {
     0 <= pair.joint_seconds <= min(pair.primary_seconds, pair.backup_seconds)
   }
 
-  // Every pair has yearly figures if there's a rate and there are enough wet cells.
-  claim every pair in result.pairs {
-    (pair.yearly is some(some(_))) == (plan.rate is not none and totals.gauge.wet_cells >= 30)
+  // There are yearly figures exactly if there's a rate and there are enough wet cells.
+  claim (result.year is :scaled(_, _)) == (plan.rate is not none and totals.gauge.wet_cells >= 30)
+
+  // Then every pair has them. Its verdict is on its own promise, and goes by its own range.
+  claim if result.year is :scaled(_, figures) {
+    figures.pairs.size == result.pairs.size
+      and every at, pair in result.pairs { figures.pairs[at].is_sound(pair.promise) }
   }
 
-  // Each pair's verdict is on its own promise, and goes by its own range.
-  claim every pair in result.pairs {
-    if pair.yearly is some(some(year)) { year.is_sound(pair.promise) }
+  // And every link has its own minutes.
+  claim if result.year is :scaled(_, figures) {
+    Scale.of(totals.gauge) is some(scale)
+      and figures.link_minutes.size == result.links.size
+      and every at, link in result.links {
+        any id, sum in totals.link_sums {
+          link == own[id] and identical(figures.link_minutes[at], scale.link_minutes(sum))
+        }
+      }
   }
 
   // A pair's areas add up to its joint seconds.
@@ -101,26 +113,39 @@ pub fn summarize(plan: Study, seed: Int, totals: Tally) -> Findings {
     pair.areas.sum(found => found.joint_seconds) == pair.joint_seconds and are_in_order(pair.areas)
   }
 
-  links = List.filled_by(plan.mesh.links.size, id => LinkFinding {
-    name: plan.mesh.link_name(id),
-    outage_seconds: totals.link_seconds[id],
-    yearly_minutes: if_rated(plan, yearly.of_link(totals.link_sums[id], totals.gauge)),
-  })
-
+  pairs = rank(totals.pairs)
+  ids = List.filled_by(plan.mesh.links.size, id => LinkId(id))
+  links = ids.sorted_by(id => -totals.link_seconds[id])
   Findings {
     seed,
     cells: totals.trials,
     trial_seconds: totals.seconds,
     area_km: plan.grid.side_km,
-    pairs: rank(totals.pairs.map(counts => describe_pair(plan, counts, totals.gauge))),
-    links: links.sorted_by(link => -link.outage_seconds),
-    wet_cells: if_rated(plan, totals.gauge.wet_cells),
-    rate: plan.rate,
+    pairs: pairs.map(counts => describe_pair(plan, counts)),
+    links: links.map(id => LinkFinding {
+      name: plan.mesh.link_name(id),
+      outage_seconds: totals.link_seconds[id],
+    }),
+    year: describe_year(plan, totals, pairs, links),
   }
 }
 
-fn if_rated<T>(plan: Study, take figure: T) -> T? {
-  if plan.rate is none { none } else { some(figure) }
+// The pairs and links are given in the order that they're listed in.
+fn describe_year(plan: Study, totals: Tally, pairs: [PairTally], links: [LinkId]) -> Year {
+  claim if result is :scaled(_, figures) {
+    figures.pairs.size == pairs.size
+      and every at, counts in pairs { figures.pairs[at].is_sound(counts.pair.promise) }
+  }
+
+  rate = plan.rate else return :no_rate
+  basis = Basis { rate, wet_cells: totals.gauge.wet_cells }
+  scale = Scale.of(totals.gauge) else return :too_few_wet_cells(basis)
+  figures = Figures {
+    pairs: pairs.map(counts => scale.pair_figures(plan.mesh, counts.pair, counts.sums)),
+    link_minutes: links.map(id => scale.link_minutes(totals.link_sums[id])),
+  }
+
+  :scaled(basis, figures)
 }
 
 spec fn PairFinding.reports(self, counts: PairTally, grid: Grid) -> Bool {
@@ -143,19 +168,16 @@ spec fn is_ranked(pairs: [PairFinding]) -> Bool {
 }
 
 // Pairs that tie stay in the study's order.
-fn rank(pairs: [PairFinding]) -> List<PairFinding> {
+fn rank(pairs: [PairTally]) -> List<PairTally> {
   claim is_permutation(result, pairs)
-  claim is_ranked(result)
 
   pairs.sorted_by(pair => (-pair.joint_seconds, -pair.joint_cells))
 }
 
-fn describe_pair(plan: Study, counts: PairTally, gauge: GaugeSums) -> PairFinding {
+fn describe_pair(plan: Study, counts: PairTally) -> PairFinding {
   claim result.reports(counts, plan.grid)
   claim result.areas.sum(found => found.joint_seconds) == counts.joint_seconds
   claim are_in_order(result.areas)
-  claim (result.yearly is some(some(_))) == (plan.rate is not none and gauge.wet_cells >= 30)
-  claim if result.yearly is some(some(year)) { year.is_sound(result.promise) }
 
   shared = Set.of(counts.pair.primary).intersection(Set.of(counts.pair.backup))
   PairFinding {
@@ -166,7 +188,6 @@ fn describe_pair(plan: Study, counts: PairTally, gauge: GaugeSums) -> PairFindin
     backup_seconds: counts.backup_seconds,
     shared_links: shared.keys().sorted().map(id => plan.mesh.link_name(id)),
     areas: describe_areas(plan, counts.causes),
-    yearly: if_rated(plan, yearly.of_pair(plan.mesh, counts.pair, counts.sums, gauge)),
     promise: counts.pair.promise,
   }
 }

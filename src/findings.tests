@@ -1,6 +1,7 @@
 import ./gauge { no_reading }
 import ./mesh { LinkId, Mesh, Point, Site }
 import ./samples { dry_cell }
+import ./study_edits { adding }
 import ./trial { Spell }
 
 // One trial of the sample town, in which two links are faded at the same spot.
@@ -10,8 +11,8 @@ const wn = 0
 const ne = 1
 const se = 3
 
-fn findings_of(outages: [Outage]) -> Findings {
-  plan = study.parse(samples.town)
+fn findings_of(outages: [Outage], source: Str = samples.town) -> Findings {
+  plan = study.parse(source)
   var totals = Tally.new(plan.mesh)
   for outage in outages {
     spot = Point { x: outage.x, y: outage.y }
@@ -35,8 +36,17 @@ test "pairs and links are ranked by their seconds" {
 test "tied pairs go by their cells, and then by the study's order" {
   quiet = findings_of([]).pairs
   expect quiet.map(pair => pair.name) == ["safe", "square", "shared"]
-  tied = [PairFinding { ..quiet[0], joint_cells: 1 }, PairFinding { ..quiet[1], joint_cells: 2 }]
-  expect rank(tied).map(pair => pair.name) == ["square", "safe"]
+
+  // The pair "west" has its two seconds from one cell, and "east" from two.
+  source = adding(samples.town, "pairs", [
+    `{"name": "west", "primary": ["wn"], "backup": ["wn"]}`,
+    `{"name": "east", "primary": ["se"], "backup": ["se"]}`,
+  ])
+
+  short = Outage { seconds: 1, links: (se, se) }
+  found = findings_of([Outage { seconds: 2, links: (wn, wn) }, short, short], source)
+  tied = found.pairs.filter(pair => pair.name == "west" or pair.name == "east")
+  expect tied.map(pair => (pair.name, pair.joint_seconds)) == [("east", 2), ("west", 2)]
 }
 
 test "an area adds up its causes" {
@@ -102,7 +112,7 @@ fn Layout.area(self, block: Meters, shift: Squares) -> AreaFinding {
   faded = Map.of_pairs(List.filled_by(4, link => (LinkId(link), place(@spots[link], block, shift))))
   spell = Spell { start: 0, end: 1, faded }
   totals = Tally.of_trial(plan.mesh, grid, dry_cell, [spell], no_reading)
-  describe_pair(plan, totals.pairs[1], totals.gauge).areas[0]
+  describe_pair(plan, totals.pairs[1]).areas[0]
 }
 
 fn place(corner: Corner, block: Meters, shift: Squares) -> Point {

@@ -4,9 +4,9 @@
 import cli
 import cores
 import io
-import json
 import system
 import ./findings
+import ./json_report
 import ./report
 import ./study
 import ./workers { CellCount, WorkerCount }
@@ -56,7 +56,7 @@ fn run(options: Options) {
   totals = workers.run_trials(plan, options.seed, options.cells, options.workers else cores.count())
   found = findings.summarize(plan, options.seed, totals)
   output = if options.json {
-    json.pretty(json.encode(found)) + "\n"
+    json_report.as_json(found)
   } else {
     report.as_text(found, options.areas)
   }

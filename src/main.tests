@@ -2,6 +2,7 @@
 // command/ use the same helpers to try the rules, one subject to a file.
 import json
 import server/scenarios { CommandResult, run_command, start_command, write_file }
+import ./json_report { Report }
 import ./samples
 
 pub fn with_tool(scene: fn()) {
@@ -16,9 +17,9 @@ pub fn run_study(source: Str) -> CommandResult {
   run_command("study.json --cells 12 --seed 1")
 }
 
-pub fn findings_for(source: Str, seed: Int, options: Str) -> findings.Findings {
+pub fn json_for(source: Str, seed: Int, options: Str) -> Report {
   outcome = run_command("- --json --seed={seed} {options}", input: source)
-  json.decode<findings.Findings>(outcome.stdout)
+  json.decode<Report>(outcome.stdout)
 }
 
 const reports = embed "../test/expected/"
@@ -46,8 +47,17 @@ test "the seed changes the report, and the number of workers doesn't" with scena
 
 test "the JSON has the report's figures, and every area" with scenarios {
   with_tool(() => {
-    found =
-      json.decode<findings.Findings>(run_command("town.json --cells 8 --areas 1 --json").stdout)
+    printed = json.decode<Report>(run_command("town.json --cells 8 --areas 1 --json").stdout)
+    found = findings.Findings {
+      seed: printed.seed,
+      cells: printed.cells,
+      trial_seconds: printed.trial_seconds,
+      area_km: printed.area_km,
+      pairs: printed.pairs.map(row => row.counts.value),
+      links: printed.links.map(row => row.counts.value),
+      year: :no_rate,
+    }
+
     expect report.as_text(found, 2) == report_in("town.txt")
     for pair in found.pairs {
       expect pair.areas.sum(square => square.joint_seconds) == pair.joint_seconds

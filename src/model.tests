@@ -1,8 +1,10 @@
-// Works out a whole run's findings from SPEC.md and NOTES.md, one second at a time. Of the real
+// Works out a whole run's JSON from SPEC.md and NOTES.md, one second at a time. Of the real
 // code, it only uses `draw_cell`, and the place of a faded link's hot spot.
+import format { Flat }
 import ./circle { Circle }
 import ./fade
-import ./findings { AreaFinding, CauseFinding, Findings, LinkFinding, PairFinding }
+import ./findings { AreaFinding, CauseFinding, LinkFinding, PairFinding }
+import ./json_report { LinkRow, PairRow, Report }
 import ./mesh { Link, Mesh, Pair, Point }
 import ./plain
 import ./storm { Cell }
@@ -16,7 +18,7 @@ data Spot { at: Point, rain: F64 }
 data Joint { trial: Int, column: Int, row: Int, primary: Int, backup: Int }
 
 // `given` is the circle that the study's file gives, if any.
-pub fn findings_of(plan: Study, given: Circle?, seed: Int, cells: Int) -> Findings {
+pub fn report_of(plan: Study, given: Circle?, seed: Int, cells: Int) -> Report {
   var seconds = List<Second>()
   for trial in 0..cells {
     cell = plan.storms.draw_cell(given else circle_of(plan.mesh), seed, trial)
@@ -33,13 +35,16 @@ pub fn findings_of(plan: Study, given: Circle?, seed: Int, cells: Int) -> Findin
 
   // The sorts are stable, so each one's order breaks the ties of the next.
   pairs = plan.mesh.pairs.map(pair => pair_finding(plan, pair, seconds))
-  Findings {
+  ranked = pairs.sorted_by(pair => -pair.joint_cells).sorted_by(pair => -pair.joint_seconds)
+  Report {
     seed,
     cells,
     trial_seconds: seconds.size,
     area_km: plan.grid.side_km,
-    pairs: pairs.sorted_by(pair => -pair.joint_cells).sorted_by(pair => -pair.joint_seconds),
-    links: links.sorted_by(link => -link.outage_seconds),
+    pairs: ranked.map(pair => PairRow { counts: Flat(pair) }),
+    links: links
+      .sorted_by(link => -link.outage_seconds)
+      .map(link => LinkRow { counts: Flat(link) }),
   }
 }
 

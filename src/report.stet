@@ -1,6 +1,6 @@
 // Lays out the findings as plain text. Names only appear in tables, which make them safe to print.
 import unicode
-import ./findings { AreaFinding, Findings, PairFinding }
+import ./findings { AreaFinding, Basis, Findings, PairFinding }
 import ./yearly { Yearly, min_wet_cells }
 
 // Shows each pair's `areas_shown` worst areas, and adds up the rest on one line.
@@ -38,19 +38,22 @@ fn pair_section(found: Findings) -> Text {
 }
 
 fn yearly_section(found: Findings) -> Text {
-  (some(wet_cells), some(rate)) = (found.wet_cells, found.rate) else return ""
-  basis = "{wet_cells.with_noun("wet cell")} at {rate.without_exponent()} mm/h"
-  if wet_cells < min_wet_cells {
-    return "No yearly figures: {basis}, and {min_wet_cells} are needed\n"
+  match found.year {
+    :no_rate => ""
+    :too_few_wet_cells(basis) =>
+      "No yearly figures: {in_words(basis)}, and {min_wet_cells} are needed\n"
+    :scaled(basis, figures) => yearly_table(basis, found.pairs, figures.pairs)
   }
+}
 
-  rows = found.pairs.map(pair => {
-    some(some(year)) = pair.yearly else panic("with enough wet cells, every pair has figures")
-    yearly_row(pair, year)
-  })
+fn in_words(basis: Basis) -> Text {
+  "{basis.wet_cells.with_noun("wet cell")} at {basis.rate.without_exponent()} mm/h"
+}
 
+fn yearly_table(basis: Basis, pairs: [PairFinding], years: [Yearly]) -> Text {
+  rows = List.filled_by(pairs.size, at => yearly_row(pairs[at], years[at]))
   section(
-    "Outage minutes a year, from {basis}",
+    "Outage minutes a year, from {in_words(basis)}",
     [
       "Pair", "Primary", "Backup", "Joint", "Low", "High", "Storms a year", "Availability",
       "Promise", "Verdict",
@@ -120,18 +123,16 @@ fn other_areas_row(pair: PairFinding, others: [AreaFinding]) -> List<Text> {
 
 fn link_section(found: Findings) -> Text {
   var header: List<Text> = ["Link", "Outage", "Of trials"]
-  if found.links.any(link => link.yearly_minutes is some(some(_))) { header.push("Minutes a year") }
+  var rows: List<List<Text>> = found.links.map(link => [
+    link.name,
+    link.outage_seconds.with_commas(),
+    percent(link.outage_seconds, found.trial_seconds),
+  ])
 
-  rows = found.links.map(link => {
-    var row: List<Text> = [
-      link.name,
-      link.outage_seconds.with_commas(),
-      percent(link.outage_seconds, found.trial_seconds),
-    ]
-
-    if link.yearly_minutes is some(some(minutes)) { row.push(two_decimals(minutes)) }
-    row
-  })
+  if found.year is :scaled(_, figures) {
+    header.push("Minutes a year")
+    for at, edit row in rows { row.push(two_decimals(figures.link_minutes[at])) }
+  }
 
   section("Outage seconds by link, worst first", header, [:left, :right, :right, :right], rows)
 }

@@ -1,4 +1,4 @@
-import ./findings { CauseFinding, LinkFinding }
+import ./findings { CauseFinding, Figures, LinkFinding }
 
 fn area_at(x_km: F64, joint_seconds: Int) -> AreaFinding {
   causes = [CauseFinding { primary_link: "roof", backup_link: "mast", joint_seconds }]
@@ -32,6 +32,7 @@ const sample = Findings {
   area_km: 0.5,
   pairs: [clinic, school],
   links: [LinkFinding { name: "roof", outage_seconds: 4000 }],
+  year: :no_rate,
 }
 
 test "a report has every section" {
@@ -112,14 +113,17 @@ test "the rate and a promise keep all their digits" {
   }
 
   (promise, shown) = each((99.9999999999999, "99.9999999999999%"), (1e-8, "0.00000001%"))
-  pairs = [PairFinding { ..school, yearly: some(some(year)), promise }]
-  text = as_text(Findings { ..sample, pairs, wet_cells: 1200, rate: 1.25e-7 }, 3)
+  pairs = [PairFinding { ..school, promise }]
+  basis = Basis { rate: 1.25e-7, wet_cells: 1200 }
+  figures = Figures { pairs: [year], link_minutes: [0.0] }
+  text = as_text(Findings { ..sample, pairs, year: :scaled(basis, figures) }, 3)
   expect text.contains("from 1,200 wet cells at 0.000000125 mm/h\n")
   expect text.contains(" {shown}  kept\n")
 }
 
 test "a study with no pairs is still told that it has too few wet cells" {
-  found = Findings { ..sample, pairs: [], links: [], wet_cells: 1, rate: 42.0 }
+  basis = Basis { rate: 42.0, wet_cells: 1 }
+  found = Findings { ..sample, pairs: [], links: [], year: :too_few_wet_cells(basis) }
   expect as_text(found, 3)
     .ends_with("\nNo yearly figures: 1 wet cell at 42 mm/h, and 30 are needed\n")
 }

@@ -42,32 +42,33 @@ pub spec fn Yearly.is_sound(self, promise: Promise?) -> Bool {
   }
 }
 
-// Returns none if there are too few wet cells.
-pub fn of_link(sum: Integer, gauge: GaugeSums) -> F64? {
-  if gauge.wet_cells < min_wet_cells { return none }
-  within_year(minutes(sum, gauge))
+// Every figure comes from one of these, so there are none unless the gauge had enough wet cells.
+pub type Scale { gauge: GaugeSums }
+
+pub fn Scale.of(gauge: GaugeSums) -> Scale? {
+  claim (result is none) == (gauge.wet_cells < 30)
+
+  if gauge.wet_cells < min_wet_cells { none } else { Scale { gauge } }
 }
 
-// Returns none if there are too few wet cells.
-pub fn of_pair(network: Mesh, pair: Pair, sums: PairSums, gauge: GaugeSums) -> Yearly? {
-  claim (result is none) == (gauge.wet_cells < 30)
-  claim if result is some(year) { year.is_sound(pair.promise) }
+pub fn Scale.link_minutes(self, sum: Integer) -> F64 { within_year(minutes(sum, @gauge)) }
 
-  if gauge.wet_cells < min_wet_cells { return none }
+pub fn Scale.pair_figures(self, network: Mesh, pair: Pair, sums: PairSums) -> Yearly {
+  claim result.is_sound(pair.promise)
 
   // Rain can't take down a route with no radio, so no outage was missed, and High comes to 0.
   can_fail = network.has_radio(pair.primary) and network.has_radio(pair.backup)
-  missed = if can_fail { missed_minutes(gauge) } else { 0.0 }
-  joint = minutes(sums.joint, gauge)
-  (low, high) = range_around(joint, error_minutes(sums, gauge), missed)
+  missed = if can_fail { missed_minutes(@gauge) } else { 0.0 }
+  joint = minutes(sums.joint, @gauge)
+  (low, high) = range_around(joint, error_minutes(sums, @gauge), missed)
   Yearly {
-    primary_minutes: within_year(minutes(sums.primary, gauge)),
-    backup_minutes: within_year(minutes(sums.backup, gauge)),
+    primary_minutes: within_year(minutes(sums.primary, @gauge)),
+    backup_minutes: within_year(minutes(sums.backup, @gauge)),
     joint_minutes: within_year(joint),
     low_minutes: low,
     high_minutes: high,
-    storms: storms_a_year(sums, gauge),
-    availability_percent: availability_percent(sums.joint, gauge),
+    storms: storms_a_year(sums, @gauge),
+    availability_percent: availability_percent(sums.joint, @gauge),
     verdict: pair.promise.map(promise => judge(low, high, allowed_minutes(promise))),
   }
 }

@@ -33,7 +33,7 @@ fn figures_of(trials: [Trial], pair: Pair = radios) -> Yearly? {
     gauge.add(GaugeSums.of_trial(reading))
   }
 
-  of_pair(network, pair, sums, gauge)
+  (try Scale.of(gauge)).pair_figures(network, pair, sums)
 }
 
 fn verdict_of(trials: [Trial], promise: Promise) -> Verdict? {

@@ -2,7 +2,7 @@
 import random
 import server/scenarios { CommandResult, run_command }
 import ../made_up { any_study, with_promises }
-import ../main { findings_for, report_in, with_tool }
+import ../main { json_for, report_in, with_tool }
 
 const masts: Str = embed "../../test/studies/masts.json"
 
@@ -39,7 +39,7 @@ test "the way around that links and routes are written changes nothing" (seed: I
   one = with_promises(any_study(edit rng), edit rng)
   other = with_promises(any_study(edit same_rng, wording), edit same_rng)
   with_tool(() => {
-    expect findings_for(one, seed, "--cells 80 --workers 1")
-      == findings_for(other, seed, "--cells 80 --workers 1")
+    expect json_for(one, seed, "--cells 80 --workers 1")
+      == json_for(other, seed, "--cells 80 --workers 1")
   })
 }

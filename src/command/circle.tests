@@ -2,9 +2,9 @@
 import random
 import server/scenarios { CommandResult, run_command }
 import ../circle { Circle }
-import ../findings { Findings }
+import ../json_report { Report }
 import ../made_up { any_circle, any_study, with_or_without_circle, with_promises }
-import ../main { Few, findings_for, report_in, run_study, with_tool }
+import ../main { Few, json_for, report_in, run_study, with_tool }
 import ../mesh { Point }
 import ../samples { clinic, ducts, own_circle }
 import ../study
@@ -132,12 +132,12 @@ fn with_outposts(source: Str, outposts: [Outpost]) -> Text {
 
 // Leaves out the rows of new links and pairs, and the site that's nearest an area, which may be
 // new.
-fn without_new(take found: Findings) -> Findings {
+fn without_new(take found: Report) -> Report {
   var rest = found
-  rest.links.retain(link => not link.name.starts_with("new"))
-  rest.pairs.retain(pair => pair.name != "new")
+  rest.links.retain(link => not link.counts.value.name.starts_with("new"))
+  rest.pairs.retain(pair => pair.counts.value.name != "new")
   for edit pair in rest.pairs {
-    for edit square in pair.areas { square.nearest_site = "" }
+    for edit square in pair.counts.value.areas { square.nearest_site = "" }
   }
 
   rest
@@ -150,8 +150,8 @@ test "more fiber, or sites with no radio, change no count" (seed: Int, outposts:
   source = each(bare, with_promises(bare, edit rng))
   if not source.contains(`"radio"`) { return }
   with_tool(() => {
-    expect without_new(findings_for(with_outposts(source, outposts), seed, "--cells 4"))
-      == without_new(findings_for(source, seed, "--cells 4"))
+    expect without_new(json_for(with_outposts(source, outposts), seed, "--cells 4"))
+      == without_new(json_for(source, seed, "--cells 4"))
   })
 }
 
@@ -232,7 +232,7 @@ test "on the same circle, what two meshes share has the same figures" (seed: Int
   before = with_circle(bare, circle.center.x, circle.center.y, circle.radius_km)
   after = with_customer(before, circle, edit rng)
   with_tool(() => {
-    expect without_new(findings_for(after, seed, "--cells 80 --workers {count}"))
-      == without_new(findings_for(before, seed, "--cells 80 --workers 1"))
+    expect without_new(json_for(after, seed, "--cells 80 --workers {count}"))
+      == without_new(json_for(before, seed, "--cells 80 --workers 1"))
   })
 }

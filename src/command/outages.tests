@@ -2,7 +2,7 @@
 import random
 import server/scenarios { CommandResult, run_command }
 import ../made_up { any_study, with_or_without_circle }
-import ../main { Few, findings_for, report_in, run_study, with_tool }
+import ../main { Few, json_for, report_in, run_study, with_tool }
 import ../model
 import ../samples { clinic, squalls }
 import ../study
@@ -42,7 +42,7 @@ test "the findings for any small study are the model's" (seed: Int, cells: Few, 
   var rng = random.new(seed)
   (source, circle) = with_or_without_circle(any_study(edit rng), edit rng)
   with_tool(() => {
-    expect findings_for(source, seed, "--cells {cells} --workers {count}")
-      == model.findings_of(study.parse(source), circle, seed, cells)
+    expect json_for(source, seed, "--cells {cells} --workers {count}")
+      == model.report_of(study.parse(source), circle, seed, cells)
   })
 }

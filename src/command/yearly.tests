@@ -3,7 +3,7 @@ import json
 import random
 import server/scenarios { CommandResult, run_command }
 import ../made_up { any_study, with_or_without_circle, with_promises }
-import ../main { Few, findings_for, report_in, with_tool }
+import ../main { Few, json_for, report_in, with_tool }
 import ../mesh { LinkId }
 import ../samples { promises, squalls }
 import ../study
@@ -107,7 +107,7 @@ test "speed weighs in the minutes a year, but not in the storms a year" with sce
 // These are the digits that the two radii alone give as a weight.
 test "with only one speed, it cancels out of every figure, to the last digit" with scenarios {
   with_tool(() => {
-    found = findings_for(with_speeds(promises, 47.3, 47.3), 1, "--cells 150")
+    found = json_for(with_speeds(promises, 47.3, 47.3), 1, "--cells 150")
     expect found.links.map(link => link.yearly_minutes else none)
       == [45.9771175607657, 45.828877148062965, 19.513374067819317, 15.814111570166858, 0.0]
     expect (found.pairs[2].yearly else none) == Yearly {
@@ -132,17 +132,19 @@ test "the yearly figures for any small study are the model's" (seed: Int, count:
   plan = study.parse(source)
   expected = yearly_model.run(plan, circle, seed, 80)
   with_tool(() => {
-    found = findings_for(source, seed, "--cells 80 --workers {count}")
+    found = json_for(source, seed, "--cells 80 --workers {count}")
     expect found.wet_cells == expected.wet_cells()
     for id, link in plan.mesh.links {
-      listed = found.links.first_where(other => other.name == link.name) else panic("it's listed")
+      listed =
+        found.links.first_where(row => row.counts.value.name == link.name) else panic("it's listed")
       some(minutes) = listed.yearly_minutes else panic("the study has a rate")
       expect (minutes is none) == (expected.wet_cells() < 30)
       expect yearly_model.is_near(minutes else continue, expected.route_minutes([LinkId(id)]))
     }
 
     for pair in plan.mesh.pairs {
-      listed = found.pairs.first_where(other => other.name == pair.name) else panic("it's listed")
+      listed =
+        found.pairs.first_where(row => row.counts.value.name == pair.name) else panic("it's listed")
       some(year) = listed.yearly else panic("the study has a rate")
       expect (year is none) == (expected.wet_cells() < 30)
       expect yearly_model.are_near(year else continue, expected.figures(pair))
@@ -157,12 +159,12 @@ test "the rate and promises change no count, and the workers no figure" (seed: I
   bare = any_study(edit rng)
   source = with_promises(bare, edit rng)
   with_tool(() => {
-    var found = findings_for(source, seed, "--cells 80 --workers {count}")
-    expect found == findings_for(source, seed, "--cells 80 --workers 1")
+    var found = json_for(source, seed, "--cells 80 --workers {count}")
+    expect found == json_for(source, seed, "--cells 80 --workers 1")
 
     found.wet_cells = none
     for edit pair in found.pairs { pair.yearly = none }
     for edit link in found.links { link.yearly_minutes = none }
-    expect found == findings_for(bare, seed, "--cells 80 --workers 1")
+    expect found == json_for(bare, seed, "--cells 80 --workers 1")
   })
 }
