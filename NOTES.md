@@ -45,7 +45,7 @@
 - A run with more cells begins with the same ones.
 - A loss that equals a link's margin isn't past it. A link recovers in the first second that it's
   within its margin again.
-- Rain never fades a fiber link. It may state a margin, but never goes down.
+- A fiber link may state a margin, which is ignored.
 
 ### Places and blame
 - Edges and ties between places are settled to the nearest millimeter.

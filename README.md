@@ -1,12 +1,70 @@
 # Diverse Route Storm Trials
 
-`storm-trials` shows how often heavy rain takes out both of a customer's diverse routes at once.
-Parallel workers drive synthetic rain cells across your mesh, second by second. The report ranks the
-pairs of routes by their joint outage seconds, and shows the shared areas behind them.
+`storm-trials` is for network engineers who promise a customer two physically diverse routes. It shows
+how often heavy rain takes out both routes at once, which customers are worst off, and where.
+
+You describe your mesh of radio and fiber links, and your city's storms, in a file called a *study*.
+The program then makes up thousands of *cells*, which are round patches of heavy rain, and drives each
+across the mesh, second by second. One cell's crossing is a *trial*.
+
+Rain weakens a radio signal. A link's *margin* is the loss, in decibels, that it can take and still
+work, and the link is *faded* while its loss is past that. Rain never fades fiber. A route is down
+while any of its links is faded. A customer's two routes are a *pair*, which has a *joint outage* in
+each second that both are down.
+
+## The study file
+A study is JSON. In this one, a clinic has two routes to the East hub. One is a direct radio link, and
+the other goes by radio to the West hub, and on by fiber.
+
+    {
+      "sites": [
+        {"name": "Clinic", "x_km": 0, "y_km": 0},
+        {"name": "East", "x_km": 2, "y_km": 1},
+        {"name": "West", "x_km": -1.5, "y_km": 1.5}
+      ],
+      "links": [
+        {"name": "to-east", "from": "Clinic", "to": "East", "kind": "radio", "ghz": 38, "margin_db": 25},
+        {"name": "to-west", "from": "Clinic", "to": "West", "kind": "radio", "ghz": 80, "margin_db": 30},
+        {"name": "hubs", "from": "West", "to": "East", "kind": "fiber"}
+      ],
+      "pairs": [
+        {"name": "Surgery", "primary": ["to-east"], "backup": ["to-west", "hubs"]}
+      ],
+      "storms": {
+        "radius_km": {"min": 2, "max": 5},
+        "core_mm_per_h": {"min": 60, "max": 160},
+        "speed_km_per_h": {"min": 40, "max": 80},
+        "heading_degrees": {"min": -30, "max": 30}
+      }
+    }
+
+| Field | Holds |
+|-|-|
+| `sites` | Each has a `name`, and `x_km` and `y_km`, east and north of any origin |
+| `links` | Each has a `name`, the sites `from` and `to`, and a `kind` of `radio` or `fiber`. A radio link has its frequency in `ghz`, its margin in `margin_db` and a `polarization` of `horizontal` (the default) or `vertical` |
+| `pairs` | Each has a `name`, and a `primary` and a `backup` route, which list their links in order. It may have a `promise_percent` of 0 to 100, if the study has `r001_mm_per_h` |
+| `storms` | A cell's `radius_km`, `core_mm_per_h` (the rain at its center), `speed_km_per_h` and `heading_degrees` each have a `min` and a `max`, between which it's drawn evenly. The headings can be left out, and cells then go any way. `roughness` says how patchy the rain is, from 0 to 1, and is 0.5 by default |
+| `area_km` | The side of the squares in which the report places outages, 1 by default |
+| `r001_mm_per_h` | The rain rate that the city exceeds for 0.01% of a year, above 0 and at most 10,000. Without it there are no yearly figures |
+| `circle` | The circle that the cells cross. It needs `x_km` and `y_km` for its center, each within 20,000 of the origin, and a `radius_km` of 0.01 to 1,000. Without it the circle is worked out from the sites |
+
+A heading is the way that a cell travels, so 0 goes north and 90 goes east. A `min` can't be above its
+`max`, so write headings across north as -30 to 30, and not as 330 to 30.
+
+A pair's two routes must run between the same two different sites, or the study is refused. Either
+may be listed from either end. If a customer is served from two hubs, put a fiber link between the
+hubs and add it to one route, as above.
+
+## Running a study
+Build the program, and give it your study. [examples/harbor.json](examples/harbor.json) has four
+customers.
 
     stet build -o tmp/storm-trials
     tmp/storm-trials examples/harbor.json
     tmp/storm-trials examples/harbor.json --cells 5000 --seed 7 --workers 2 --json
+
+The *seed* chooses the cells, so the same seed gives the same report. *Workers* run the trials in
+parallel, and by default there's one for each core.
 
 The first run takes about two seconds, and prints these among its tables:
 
@@ -23,18 +81,34 @@ The first run takes about two seconds, and prints these among its tables:
     Pair     Joint   Share  Center (km)  Nearest site  Links most to blame
     Bank    19,409  32.47%  2.00, 4.00   Bank          bank-hub + bank-silo
 
+The pairs are ranked by their *Joint* outage seconds, and *Primary* and *Backup* are each route's own.
 *Cells* is how many of the cells caused a joint outage. *Overlap* is the share of the better route's
 outage in which the other was down too, so 100% means that the worse route never helped. *Of trials*
-is a share of the time that a cell was over the city, and isn't a yearly availability. For that, see
+is a share of the time that a cell was near the mesh, and isn't a yearly availability. For that, see
 [Minutes a year, and promises](#minutes-a-year-and-promises).
 
-A shared area lies midway between the two routes' nearest *hot spots*, where the rain on a faded link
-is hardest. So neither route need pass through it, and its nearest site may be on neither. To find
-what to rebuild, go by the links most to blame.
+A faded link's *hot spot* is where the rain on it is hardest. Each joint second is blamed on the two
+links, one from each route, whose hot spots are nearest each other, and a tie goes to the two with the
+most rain. Its *shared area* is the square that lies midway between those hot spots. So neither route
+need pass through that square, and its nearest site may be on neither. To find what to rebuild, go by
+the links most to blame.
 
 `--help` lists the options. The exit code is 1 for a mistake in the study, 2 for a wrong option or a
 file that can't be read, and 3 if the report couldn't be written. Before you run a large mesh, see
 [Time and memory](#time-and-memory).
+
+## The model
+In each trial one cell crosses a circle, in a straight line. That's the study's `circle`, or else the
+circle around the radio sites. Those are the sites at an end of any radio link, even one that's on no
+route. If there's no `circle` and no radio link, the circle is around all the sites.
+
+A cell's rain is a dome that falls from the core rate to nothing at its edge, and Perlin noise moves
+that up or down by at most the fraction `roughness`. A radio link's loss is added up along its
+path, by the ITU-R P.838-3 formula for rain.
+
+If a study has a radio link and no `circle`, a seed gives the same cells for the same radio sites and
+storms, whatever else differs. So to try fiber in place of a radio link on the same cells, either give
+a `circle`, or leave the radio link in the study and take it off the route.
 
 ## Minutes a year, and promises
 Give the study `r001_mm_per_h`, the rain rate that your city exceeds for 0.01% of a year, and the
@@ -62,9 +136,9 @@ More cells narrow the range. With `--cells 20000`, School's is 4.22 to 4.79, and
 or any fault in the model. So check the links' minutes a year against their link budgets before you
 rely on a verdict.
 
-A cell is *wet* if it rains harder than the rate on a gauge at the center of the circle that's
-described below. The gauge's seconds stand for 52.56 minutes a year, and outages are scaled to match,
-by the formulas in [NOTES.md](NOTES.md). A cell counts for as much in the minutes at any speed, so a
+A cell is *wet* if it rains harder than the rate on a gauge at the center of the circle. The gauge's
+seconds above the rate stand for 52.56 minutes a year, and outages are scaled to match, by the
+formulas in [NOTES.md](NOTES.md). A cell counts for as much in the minutes at any speed, so a
 few that stall don't decide them. With fewer than 30 wet cells there are no figures or verdicts, so
 run more cells, and check that your storms can exceed the rate.
 
@@ -127,36 +201,6 @@ But leave room, since a longer run meets larger ones. If your cells can stall, a
 the slowest, and promise too little of both time and memory. To see the worst, also run a few cells
 with the speed's `max` set to its `min`.
 
-## The study file
-It's JSON, as in [examples/harbor.json](examples/harbor.json).
-
-| Field | Holds |
-|-|-|
-| `sites` | Each has a `name`, and `x_km` and `y_km`, east and north of any origin |
-| `links` | Each has a `name`, the sites `from` and `to`, and a `kind` of `radio` or `fiber`. A radio link has `ghz`, `margin_db` and a `polarization` of `horizontal` (the default) or `vertical` |
-| `pairs` | Each has a `name`, and a `primary` and a `backup` route, which list their links in order. It may have a `promise_percent` of 0 to 100, if the study has `r001_mm_per_h` |
-| `storms` | `radius_km`, `core_mm_per_h`, `speed_km_per_h` and `heading_degrees` each have a `min` and a `max`, between which a cell draws evenly. A heading of 90 goes east, and by default cells go any way. `roughness` is 0 to 1, or 0.5 by default |
-| `area_km` | The side of a shared area's square, 1 by default |
-| `r001_mm_per_h` | The rain rate that the city exceeds for 0.01% of a year, above 0 and at most 10,000. Without it there are no yearly figures |
-| `circle` | The circle that the cells cross. It needs `x_km` and `y_km` for its center, each within 20,000 of the origin, and a `radius_km` of 0.01 to 1,000. Without it the circle is worked out from the sites |
-
-A pair's two routes must run between the same two different sites, or the study is refused. Either
-may be listed from either end. If a customer is served from two hubs, put a fiber link between the
-hubs and add it to one route, as in [test/studies/clinic.json](test/studies/clinic.json).
-
-## The model
-In each trial one cell crosses a circle, in a straight line. That's the study's `circle`, or else the
-circle around the radio sites. Those are the sites at an end of any radio link, even one that's on no
-route. If there's no `circle` and no radio link, the circle is around all the sites.
-
-A cell's rain is a dome that falls from the core rate to nothing at its edge, and Perlin noise moves
-that up or down by at most the fraction `roughness`. A radio link's fade is the ITU-R P.838-3 loss
-added up along its path.
-
-If a study has a radio link and no `circle`, a seed gives the same cells for the same radio sites and
-storms, whatever else differs. So to try fiber in place of a radio link on the same cells, either give
-a `circle`, or leave the radio link in the study and take it off the route.
-
 ## How sure it is
 These are proved, for any run that finishes. No proof rules out a crash. Each rule is proved of one step
 of the program. Some of the code that joins the steps is only tested, such as handing the checked mesh
@@ -190,47 +234,44 @@ to the trials.
   added up with no rounding. Every pair gets figures if there's a rate and at least 30 wet cells, and
   otherwise none does. A pair's joint minutes lie between Low and High.
 - **Verdicts.** Each pair is judged on its own promise. That's `kept` exactly when High is at most the
-  minutes that it allows, and `broken` exactly when Low is above them.
+  minutes that it allows, and `broken` exactly when Low is above them. That doesn't prove a verdict
+  right, since the arithmetic behind those three figures isn't proved.
 
-That doesn't prove a verdict right. Turning outage seconds into minutes a year, Low and High is only
-tested, and so is working out the minutes that a promise allows.
-
-Every run checks that no pair's joint minutes exceed either route's own, and stops if they do.
+Every run also checks that no pair's joint minutes exceed either route's own, and stops if they do.
 
 These are only tested:
 
-- That the totals hold every trial once, so that a seed gives the same report for any number of
-  workers. The proofs cover each worker's steps, but can't follow the totals from one thread to
-  another. Every run also checks that it counted as many trials as you asked for, and stops if not.
-- Reading the study's file, accepting a good one, and refusing mistakes other than those above.
-- The physics and the geometry: a worked-out circle's exact center and size, that cells keep to your
-  storm parameters, their tracks and their rain, a link's length and loss per kilometer, and the two
-  shortcuts.
-- That on the same circle, what two meshes share has the same figures in their finished reports.
-- That adding a fiber link, or a site with no radio link, changes no count in the finished report.
-- That listing a route from its other end, or swapping a link's ends, changes nothing in the
-  finished report.
-- The count of wet cells, the storms a year and the availability.
-- That a cell counts for as much in the minutes a year at any speed.
-- That the rate and the promises change no count in the finished report.
-- Where an outage happened: the hot spots, the square between them and its nearest site. That
-  includes two links between the same sites having the same hot spot.
-- The rest of the report: the links listed for an area, shared links, most ties, and the printing.
+- **The workers' totals.** The proofs cover each worker's steps, but can't follow the totals from one
+  thread to another. So tests check that a seed gives the same report, to the last digit, for any
+  number of workers, in simulated orders and on real threads. On Linux, a script checks that the
+  workers really do run at once. Every run also checks that it counted as many trials as you asked
+  for, and stops if not.
+- **Reading a study.** Tests check that a good file is read and accepted, and that mistakes other than
+  those above are refused.
+- **The physics and the geometry.** That's a worked-out circle's exact center and size, that cells
+  keep to your storm parameters, their tracks and their rain, and a link's length and loss per
+  kilometer. Fades are compared with a plain version that has no shortcuts, on cells of every size and
+  speed, and the two shortcuts are also tried directly.
+- **Where an outage happened.** Hot spots are compared with the rain at a thousand places on the link.
+  Other tests cover the square between them, its nearest site, and that two links between the same
+  sites have the same hot spot.
+- **The yearly arithmetic.** The minutes, Low, High, the wet cells, the storms a year and the
+  availability are compared with the formulas in plain floats, on small made-up studies. Other tests
+  cover the minutes that a promise allows, a range that ties with it, and that a cell counts for as
+  much at any speed.
+- **What doesn't change the finished report.** Made-up studies are run twice, and compared. The counts
+  stay the same with a rate and promises, with more fiber, or with a site that has no radio link. On
+  the same circle, what two meshes share has the same figures. Listing a route from its other end, or
+  swapping a link's ends, changes nothing.
+- **The rest of the report.** That's the links listed for an area, shared links, most ties, and the
+  printing. The whole JSON is compared with a second-by-second model, on small made-up studies, and
+  the counts also for 5,000 cells and for cells that take hours. The model uses the program's own
+  cells and hot spots, but works out its own circle.
 
-The main tests are these:
+**The P.838-3 coefficients haven't been compared with a published copy,** nor the model with real rain.
 
-- Whether a link is past its margin is compared with a plain version that has no shortcuts, on cells
-  of every size and speed. The shortcuts are also tried directly, and hot spots are compared with the
-  rain at a thousand places on the link.
-- The whole JSON report is compared with a second-by-second model, on small made-up studies. The
-  counts are also compared for 5,000 cells, and for cells that take hours. Both use the program's own
-  cells and hot spots, which have separate tests, but the model works out its own circle.
-- Small made-up studies are written down twice, with each link and route either way around, and the
-  two reports are compared.
-- The yearly figures are compared with the formulas in plain floats, on small made-up studies. Ties
-  between a range and a promise have their own tests.
-- A seed's results are the same for different numbers of workers, to the last digit of every yearly
-  figure, in simulated orders and on real threads. On Linux, a script checks that the workers really
-  do run at once, on large studies too.
-
-The P.838-3 coefficients haven't been compared with a published copy, nor the model with real rain.
+## Where the tests are
+`stet prove` checks the proofs, and `stet test --scripts` runs the tests. A module's tests are beside
+it in src/, and those of the whole command are in src/command/, one subject to a file. The scripts in
+test/ run the built program. The tests' studies are in test/studies/, and each report in
+test/expected/ is named for the study that gives it.

@@ -3,6 +3,9 @@
 set -eu
 here=$(dirname "$0")
 
+# The study that's written out there is accepted.
+sed -n '/^    {$/,/^    }$/p' "$here/../README.md" | "$PROGRAM" - --cells 20 | grep -q '^Surgery '
+
 # With no options, the example gives the lines that README.md shows, and three areas for a pair.
 "$PROGRAM" "$here/../examples/harbor.json" > harbor
 sed -n '/^The first run/,/^\*Cells\*/s/^    //p' "$here/../README.md" | tr -s ' ' > shown
